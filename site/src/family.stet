@@ -25,3 +25,10 @@ pub table Room | title: Str | place: Str {
 pub fn Room.has_view_of(self, other: Room) -> Bool {
   self == other or self == :parlor or other == :parlor
 }
+
+// Where people stand during one part of the evening. Every other guest is in the parlor.
+pub data Course { title: Text, kitchen: List<Person> = [], porch: List<Person> = [] }
+
+pub fn Course.room_of(self, person: Person) -> Room {
+  if @kitchen.has(person) { :kitchen } else if @porch.has(person) { :porch } else { :parlor }
+}

@@ -1,0 +1,147 @@
+// The four ways in which the secret travels, and what each of them teaches whom.
+import ./family { Course, Person, Room }
+import ./knowledge { Exchange, Knowledge }
+import ./nerve { Outlook }
+
+// The house at one moment.
+pub data Party { guests: List<Person>, course: Course, known: Knowledge }
+
+pub fn Party.people_in(self, room: Room) -> List<Person> {
+  claim every p: Person {
+    result.has(p) == (@guests.has(p) and @course.room_of(p) == room)
+  }
+
+  @guests.filter(guest => @course.room_of(guest) == room)
+}
+
+pub fn Party.is_with(self, guest: Person, speaker: Person) -> Bool {
+  @guests.has(guest) and @course.room_of(guest) == @course.room_of(speaker)
+}
+
+pub fn Party.company_of(self, person: Person) -> List<Person> {
+  claim every p: Person { result.has(p) == (p != person and @is_with(p, person)) }
+
+  @guests.filter(guest => guest != person and @is_with(guest, person))
+}
+
+pub fn Party.outlook_of(self, person: Person) -> Outlook {
+  Outlook { person, mind: @known.mind_of(person), company: @company_of(person) }
+}
+
+pub fn Party.is_ready(self, person: Person) -> Bool {
+  // Nobody acts until they know that somebody else knows it too.
+  claim if result {
+    any other: Person { other != person and @known.knows_about(person, other) }
+  }
+
+  @outlook_of(person).is_ready()
+}
+
+// Changing what everybody else knows, in any way at all, doesn't change a relative's decision.
+pub proof fn decides_from_own_view(party: Party, other: Knowledge, person: Person) {
+  require identical(party.known.mind_of(person), other.mind_of(person))
+  claim party.is_ready(person) == Party { ..party, known: other }.is_ready(person)
+}
+
+pub fn Party.in_the_dark(self) -> List<Person> {
+  claim every p: Person { result.has(p) == (@guests.has(p) and not @known.knows(p)) }
+
+  @guests.filter(guest => not @known.knows(guest))
+}
+
+// Anyone else in the room who already knows can tell what the whisper is about.
+pub fn Party.whisper(edit self, speaker: Person, listener: Person) -> Exchange {
+  spec before = old self
+  claim @is_seated_like(before)
+  claim @known.knows_that(speaker, listener, speaker)
+  claim @known.knows_that(listener, speaker, listener)
+
+  // Apart from the pair, only such witnesses learn anything.
+  claim every p: Person {
+    p == speaker
+      or p == listener
+      or (before.is_with(p, speaker) and before.known.knows(p))
+      or @known.agrees_with(before.known, p)
+  }
+
+  exchange = Exchange {
+    circle: [speaker, listener],
+    witnesses: @company_of(speaker).filter(other => other != listener and @known.knows(other)),
+    named: @guests.filter(
+      other => speaker.is_gossip
+        and other != speaker
+        and other != listener
+        and @known.knows_about(speaker, other)
+    ),
+  }
+
+  @known.share(exchange)
+  exchange
+}
+
+// A glance means nothing to someone who doesn't know. The sender only counts on its being
+// understood if they already know that the other person knows.
+pub fn Party.glance(edit self, sender: Person, receiver: Person) -> Exchange {
+  spec before = old self
+  claim @is_seated_like(before)
+  claim if before.known.knows(receiver) { @known.knows_about(receiver, sender) }
+  claim if before.known.knows_about(sender, receiver) {
+    @known.knows_that(sender, receiver, sender) and @known.knows_that(receiver, sender, receiver)
+  }
+
+  // It has no witnesses, and it never gives the secret away.
+  claim every p: Person {
+    p == sender or (p == receiver and before.known.knows(p)) or @known.agrees_with(before.known, p)
+  }
+
+  exchange = if @known.knows_about(sender, receiver) {
+    Exchange { circle: [sender, receiver] }
+  } else if @known.knows(receiver) {
+    Exchange { circle: [sender], witnesses: [receiver] }
+  } else {
+    Exchange {}
+  }
+
+  @known.share(exchange)
+  exchange
+}
+
+// Everyone in the room overhears a remark, and each of them can't tell whether anyone else did.
+pub fn Party.remark(edit self, speaker: Person) -> Exchange {
+  spec before = old self
+  claim @is_seated_like(before)
+  claim every p: Person {
+    if before.is_with(p, speaker) { @known.knows_about(p, speaker) }
+  }
+
+  claim every p: Person {
+    p == speaker or before.is_with(p, speaker) or @known.agrees_with(before.known, p)
+  }
+
+  // Nobody finds out who overheard it.
+  claim every a: Person, b: Person {
+    b == a or b == speaker or @known.knows_about(a, b) == before.known.knows_about(a, b)
+  }
+
+  exchange = Exchange { circle: [speaker], witnesses: @company_of(speaker) }
+  @known.share(exchange)
+  exchange
+}
+
+// A public announcement informs exactly the people in the room.
+pub fn Party.announce(edit self, room: Room) {
+  spec before = old self
+  spec audience = before.people_in(room)
+  claim @is_seated_like(before)
+  claim every a: Person, b: Person, c: Person {
+    @known.knows_that(a, b, c)
+      == (before.known.knows_that(a, b, c)
+        or (audience.has(a) and audience.has(b) and audience.has(c)))
+  }
+
+  @known.share(Exchange { circle: @people_in(room) })
+}
+
+pub spec fn Party.is_seated_like(self, other: Party) -> Bool {
+  identical(@guests, other.guests) and identical(@course, other.course)
+}
