@@ -1,0 +1,159 @@
+// One game: a move in each course, until somebody says it out loud or everybody goes home.
+import ./endings { Announcement, Ending, judge }
+import ./family { Course, Person }
+import ./gatherings { Gathering }
+import ./knowledge { Exchange, Knowledge }
+import ./moves { Card, Move, Refusal, objection }
+import ./party { Party }
+
+// A move that has been made. `newcomers` first heard the secret by it.
+pub data Beat { move: Move, exchange: Exchange, newcomers: List<Person> }
+
+pub type Evening {
+  pub readonly party: Party,
+  pub readonly hand: List<Card>,
+  pub readonly courses_to_come: List<Course>,
+  pub readonly beats: List<Beat> = [],
+  pub readonly announcement: Announcement? = none,
+  pub readonly is_over: Bool = false,
+}
+  claim @is_over or @announcement is none
+  // Everyone who heard the announcement knows that they all know that they all know.
+  claim every a: Person, b: Person, c: Person {
+    if @heard_announcement(a) and @heard_announcement(b) and @heard_announcement(c) {
+      @party.known.knows_that(a, b, c)
+    }
+  }
+
+pub fn Evening.new(gathering: Gathering) -> Evening {
+  var known = Knowledge()
+  for insider in gathering.insiders { known.share(Exchange { circle: [insider] }) }
+
+  Evening {
+    party: Party { guests: gathering.guests, course: gathering.courses[0], known },
+    hand: gathering.hand,
+    courses_to_come: gathering.courses[1..],
+  }
+}
+
+pub fn Evening.refusal(self, card: Card, people: [Person]) -> Refusal? {
+  if @is_over { return :too_late }
+  if card.is_limited() and not @hand.has(card) { return :none_left }
+  objection(@party, card, people)
+}
+
+pub fn Evening.play(edit self, move: Move) {
+  claim if old @is_over { fails }
+  claim if fails { identical(self, old self) }
+
+  // Nobody learns anything unless they had a part in the move, were in the room where it was made,
+  // or heard the announcement that it led to.
+  claim every p: Person {
+    could_notice(old @party, move, p)
+      or @heard_announcement(p)
+      or @party.known.agrees_with(old @party.known, p)
+  }
+
+  if @refusal(move.card(), move.people()) is some(refusal) { fail refusal }
+  if @hand.find(move.card()) is some(at) { _ = @hand.remove(at) }
+  @beats.push(act_out(edit @party, move))
+  @let_someone_speak(if move is :toast(asked) { asked } else { none })
+  if not @is_over { @serve_next_course() }
+}
+
+fn act_out(edit party: Party, move: Move) -> Beat {
+  claim every p: Person {
+    could_notice(old party, move, p) or party.known.agrees_with(old party.known, p)
+  }
+
+  in_the_dark = party.in_the_dark()
+  exchange = match move {
+    :whisper(speaker, listener) => party.whisper(speaker, listener)
+    :glance(sender, receiver) => party.glance(sender, receiver)
+    :remark(speaker) => party.remark(speaker)
+    :toast(_) | :wait => Exchange {}
+  }
+
+  Beat { move, exchange, newcomers: in_the_dark.filter(guest => party.known.knows(guest)) }
+}
+
+fn Evening.serve_next_course(edit self) {
+  require not @is_over
+  claim every p: Person {
+    @heard_announcement(p) or @party.known.agrees_with(old @party.known, p)
+  }
+
+  if @courses_to_come.is_empty() {
+    @is_over = true
+    return
+  }
+
+  @party.course = @courses_to_come.remove(0)
+
+  // Someone who was bursting with it in an empty room may have company now.
+  @let_someone_speak(none)
+}
+
+fn Evening.let_someone_speak(edit self, asked: Person?) {
+  require not @is_over
+  claim @is_over or identical(self, old self)
+  claim if @announcement is some(made) { (old @party).is_ready(made.speaker) }
+  claim every p: Person {
+    @heard_announcement(p) or @party.known.agrees_with(old @party.known, p)
+  }
+
+  speaker = @party.guests.first_where(
+    guest => (guest.is_impulsive or guest == asked) and @party.is_ready(guest)
+  ) else return
+  @is_over = true
+  @announcement = Announcement {
+    speaker,
+    absent: @party.guests.filter(guest => not @party.is_with(guest, speaker)),
+    unprepared: @party.in_the_dark().filter(guest => @party.is_with(guest, speaker)),
+  }
+
+  @party.announce(@party.course.room_of(speaker))
+}
+
+// The proud relatives who heard last. A tie for last place counts.
+pub fn Evening.slighted(self) -> List<Person> {
+  if not @party.in_the_dark().is_empty() { return [] }
+  var last_to_hear = List<Person>()
+  for beat in @beats {
+    if not beat.newcomers.is_empty() { last_to_hear = beat.newcomers }
+  }
+
+  if @announcement is some(made) and not made.unprepared.is_empty() {
+    last_to_hear = made.unprepared
+  }
+
+  last_to_hear.filter(guest => guest.is_proud)
+}
+
+pub fn Evening.ending(self) -> Ending? {
+  if @announcement is some(made) { return judge(made, @slighted()) }
+  if @is_over { :unspoken } else { none }
+}
+
+// An announcement ends the evening, so everyone is still where they were when it was made.
+pub fn Evening.heard_announcement(self, person: Person) -> Bool {
+  @announcement is some(made) and @party.is_with(person, made.speaker)
+}
+
+// The elephant weighs a ton for each guest who knows and is keeping quiet.
+pub fn Evening.elephant_tons(self) -> Int {
+  claim if @announcement is none {
+    result == @party.guests.count(guest => @party.known.knows(guest))
+  }
+
+  @party.guests.count(guest => @party.known.knows(guest) and not @heard_announcement(guest))
+}
+
+pub spec fn could_notice(party: Party, move: Move, p: Person) -> Bool {
+  match move {
+    :whisper(a, b) => p == a or p == b or (party.is_with(p, a) and party.known.knows(p))
+    :glance(a, b) => p == a or p == b
+    :remark(a) => p == a or party.is_with(p, a)
+    :toast(_) | :wait => false
+  }
+}

@@ -1,0 +1,96 @@
+// The whole family comes, and only Walter knows.
+fn evening_of(courses: [Course], moves: [Move]) -> Evening {
+  hand: List<Card> = [:whisper, :whisper, :whisper, :glance, :glance, :remark]
+  var evening = Evening(Gathering {
+    title: "",
+    intro: "",
+    guests: Person.all,
+    insiders: [:walter],
+    hand,
+    courses,
+  })
+
+  for move in moves { evening.play(move) }
+  evening
+}
+
+fn tea(moves: [Move]) -> Evening {
+  var evening = Evening(gatherings.all[0])
+  for move in moves { evening.play(move) }
+  evening
+}
+
+test "a toast to a family that's prepared and all there sends the elephant away" {
+  var evening = tea([])
+  expect evening.elephant_tons() == 2
+  evening.play(:whisper(:walter, :gran))
+  expect evening.elephant_tons() == 3 and evening.hand == [:whisper]
+  evening.play(:whisper(:gran, :june))
+  expect evening.elephant_tons() == 4 and evening.ending() is none
+  evening.play(:toast(:walter))
+  expect evening.elephant_tons() == 0 and evening.ending() == :together
+}
+
+test "Gran resents hearing last, by a whisper or by the toast" {
+  expect tea([:whisper(:walter, :june), :whisper(:walter, :gran), :toast(:walter)]).ending()
+    == :cold_shoulder
+  expect tea([:whisper(:walter, :june), :wait, :toast(:walter)]).ending() == :cold_shoulder
+}
+
+test "a tie for last place counts as last" {
+  evening = evening_of([Course { title: "" }], [:remark(:walter)])
+  expect evening.slighted() == [:gran, :vivian]
+}
+
+test "June is only shocked to hear it first in the toast" {
+  expect tea([:whisper(:walter, :gran), :wait, :toast(:walter)]).ending() == :bombshell
+}
+
+test "someone who misses the toast goes on keeping the secret" {
+  evening = tea([:whisper(:walter, :gran), :toast(:walter)])
+  expect evening.announcement
+    == Announcement { speaker: :walter, absent: [:felix], unprepared: [:june] }
+  expect evening.ending() == :left_out and evening.elephant_tons() == 1
+}
+
+test "a toast by someone who isn't ready only uses up the time" {
+  expect tea([:toast(:walter)]).party == tea([:wait]).party
+  expect tea([:wait, :wait, :wait]).ending() is none
+  expect tea([:wait, :wait, :wait, :toast(:walter)]).ending() == :unspoken
+}
+
+test "Vivian speaks unasked, to the room that she's in before anyone moves" {
+  apart = Course { title: "", porch: [:gran, :pip] }
+  evening =
+    evening_of([apart, apart, Course { title: "" }], [:remark(:walter), :whisper(:walter, :june)])
+  expect evening.ending() == :scene
+  expect evening.party.in_the_dark() == [:gran, :pip]
+}
+
+test "Pip holds it in until she has company" {
+  inside = Course { title: "", kitchen: [:vivian] }
+  outside = Course { ..inside, porch: [:pip] }
+  var evening = evening_of(
+    [inside, outside, outside, outside, inside],
+    [:remark(:walter), :glance(:june, :pip), :glance(:gran, :pip)],
+  )
+  expect evening.ending() is none
+  evening.play(:wait)
+  expect evening.ending() == :blurted
+}
+
+test "a move that can't be made is refused" {
+  expect tea([:whisper(:june, :gran)]) fails Refusal.in_the_dark(:june)
+  expect tea([:whisper(:walter, :felix)]) fails Refusal.out_of_reach(:felix)
+  expect tea([:whisper(:walter, :walter)]) fails Refusal.out_of_reach(:walter)
+  expect tea([:whisper(:walter, :pip)]) fails Refusal.not_invited(:pip)
+  expect tea([:toast(:felix)]) fails Refusal.alone(:felix)
+  expect tea([:remark(:walter)]) fails Refusal.none_left
+  expect tea([:wait, :wait, :wait, :wait, :wait]) fails Refusal.too_late
+}
+
+test "a glance goes through one doorway, but not two" {
+  courses = [Course { title: "", kitchen: [:walter], porch: [:pip] }]
+  expect evening_of(courses, [:glance(:walter, :june)]).beats.size == 1
+  expect evening_of(courses, [:glance(:walter, :pip)]) fails Refusal.out_of_reach(:pip)
+}
