@@ -1,0 +1,69 @@
+.stage {
+  container-type: inline-size;
+  overflow: hidden;
+  border-radius: 1rem;
+  background:
+    radial-gradient(circle at 30% 30%, #fff9 1px, transparent 2px) 0 0 / 131px 83px,
+    radial-gradient(circle at 70% 60%, #fff6 1px, transparent 2px) 0 0 / 89px 113px,
+    linear-gradient(#28325a, #4b5487 60%);
+}
+
+/* Everything is placed in the drawings' own units, of which the house is 1280 wide. */
+.house { --unit: calc(100cqw / 1280); position: relative; height: calc(640 * var(--unit)) }
+.in-kitchen { --center: 155; --width: 310; --floor: 0 }
+.in-parlor { --center: 640; --width: 660; --floor: 0 }
+.in-porch { --center: 1125; --width: 310; --floor: 0 }
+
+.factory { position: absolute; top: 0; right: 0; width: calc(310 * var(--unit)) }
+
+.room {
+  position: absolute;
+  left: calc((var(--center) - var(--width) / 2) * var(--unit));
+  bottom: calc(var(--floor) * var(--unit));
+  width: calc(var(--width) * var(--unit));
+}
+
+.room > span {
+  position: relative;
+  display: block;
+  margin-top: calc(-12 * var(--unit));
+  background: #4a3238;
+  color: #ecd9bd;
+  font-size: calc(17 * var(--unit));
+  line-height: calc(32 * var(--unit));
+  letter-spacing: 0.14em;
+  text-align: center;
+  text-transform: uppercase;
+}
+
+.relative {
+  position: absolute;
+  left: calc((var(--center) + var(--offset) - 50) * var(--unit));
+  bottom: calc((var(--floor) + 31) * var(--unit));
+  width: calc(100 * var(--unit));
+  transition: left 0.8s ease-in-out, bottom 0.8s ease-in-out;
+}
+
+.relative button { display: block; width: 100%; padding: 0; background: none; cursor: pointer }
+
+.name {
+  display: block;
+  width: fit-content;
+  margin: auto;
+  padding: 0 0.55em;
+  border-radius: 1em;
+  background: var(--paper);
+  color: var(--ink);
+  font-size: calc(19 * var(--unit));
+  font-weight: bold;
+  line-height: 1.3;
+}
+
+/* On a phone, the kitchen and the porch go below the parlor. */
+@container (width < 520px) {
+  .house { --unit: calc(100cqw / 660); height: calc(980 * var(--unit)) }
+  .in-parlor { --center: 330; --floor: 350 }
+  .in-kitchen { --center: 165; --width: 330 }
+  .in-porch { --center: 495; --width: 330 }
+  .factory { display: none }
+}

@@ -1,0 +1,39 @@
+// The house in cutaway, with the family in it.
+import ./family { Person, Room }
+import ./figures { Figure }
+import ./game
+import ./rooms
+import ./staging
+
+pub view House() {
+  <section class="stage" aria-label="The house">
+    <div class="house">
+      <div class="factory"><rooms.Factory is_sold={game.evening.announcement is not none}/></div>
+      <div class="room in-kitchen"><rooms.Kitchen/><span>"Kitchen"</span></div>
+      <div class="room in-porch"><rooms.Porch/><span>"Porch"</span></div>
+      <div class="room in-parlor">
+        tons = game.evening.elephant_tons()
+        <rooms.Parlor tons={tons}/>
+        <span>
+          if tons == 0 { "Parlor" } else { "Parlor, with {tons}-ton elephant" }
+        </span>
+      </div>
+      for person in game.evening.party.guests { <Relative person={person}/> }
+    </div>
+  </section>
+}
+
+view Relative(person: Person) {
+  live party = game.evening.party
+  live room = @party.course.room_of(person)
+
+  <div
+    class="relative of-{person.name} in-{@room.name}"
+    style.--offset={staging.offset(@party, person)}
+  >
+    <button class="plain" aria-label="{person.title}, {@room.place}">
+      <Figure person={person} mood={staging.mood(game.evening, person)}/>
+      <span class="name">{person.title}</span>
+    </button>
+  </div>
+}

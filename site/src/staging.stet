@@ -1,0 +1,47 @@
+// Where each relative stands, and the face that they make.
+import ./evening { Evening }
+import ./faces { Mood }
+import ./family { Person }
+import ./party { Party }
+
+// How far a guest stands from the middle of their room.
+pub fn offset(party: Party, person: Person) -> Int {
+  room = party.course.room_of(person)
+  lineup = party.people_in(room)
+  place = lineup.find(person) else return 0
+  if room == :parlor {
+    parlor_places(lineup.size)[place]
+  } else {
+    place * 100 - (lineup.size - 1) * 50
+  }
+}
+
+// Everyone keeps clear of the middle of the parlor, for no reason that they'd care to give.
+fn parlor_places(count: Int) -> List<Int> {
+  match count {
+    0..=2 => [-170, 170]
+    3 => [-260, -155, 175]
+    4 => [-260, -155, 155, 260]
+    5 => [-275, -175, -75, 160, 265]
+    else => [-275, -175, -75, 75, 175, 275]
+  }
+}
+
+pub fn mood(evening: Evening, person: Person) -> Mood {
+  if evening.announcement is some(made) and evening.heard_announcement(person) {
+    if person == made.speaker {
+      return if person == :vivian { :cross } else { :speaking }
+    }
+
+    if evening.slighted().has(person) { return :cross }
+    return if made.unprepared.has(person) or made.speaker.is_impulsive {
+      :shocked
+    } else {
+      :carefree
+    }
+  }
+
+  if not evening.party.known.knows(person) { return :carefree }
+  if evening.slighted().has(person) { return :cross }
+  if evening.party.is_ready(person) { :resolved } else { :uneasy }
+}
