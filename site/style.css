@@ -14,7 +14,9 @@
   --gold: #f2c14e;
 }
 
-body { background: var(--night) }
+body, .page { background: var(--night) }
+
+.sheet { padding: 0.8rem 1rem 1rem; border-radius: 1rem; background: var(--paper) }
 
 /* Each relative has a color, which their clothes, their cameo and their thoughts share. */
 .of-walter { --color: #3f6a99 }

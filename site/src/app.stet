@@ -1,5 +1,38 @@
+import icons { Icon }
+import widgets/tooltips
+import ./cards { Hand, Prompt }
+import ./game
 import ./house { House }
+import ./timetable { Timetable }
 
 view Page() {
-  <main class="light"><House/></main>
+  <div class="light page">
+    <header>
+      <h1>"Nobody Mention the " <em>"Elephant"</em></h1>
+      <Toolbar/>
+    </header>
+    <main>
+      <div class="play">
+        <p class="intro"><strong>"{game.gathering.title}. "</strong>{game.gathering.intro}</p>
+        <House/>
+        <section class="sheet controls" aria-label="Your move">
+          <Prompt/>
+          <Hand/>
+        </section>
+        <Timetable/>
+      </div>
+    </main>
+    <tooltips.Tooltips/>
+  </div>
+}
+
+view Toolbar() {
+  <nav aria-label="Game">
+    <button class="tool" disabled={not game.can_undo} on.click={game.take_back()}>
+      <Icon name={icons.undo_2}/>"Undo"
+    </button>
+    <button class="tool" disabled={not game.can_undo} on.click={game.start(game.gathering_index)}>
+      <Icon name={icons.rotate_ccw}/>"Restart"
+    </button>
+  </nav>
 }

@@ -1,5 +1,64 @@
-// The game that's being played.
+// The game that's being played, and the move that the player is putting together.
+import extra/undo
 import ./evening { Evening }
+import ./family { Person }
 import ./gatherings
+import ./moves { Card, Move, Refusal }
 
+// A card that's waiting for its people. `refusal` says why the last one picked wouldn't do.
+pub data Draft { card: Card, people: List<Person> = [], refusal: Refusal? = none }
+
+pub var gathering_index = 0
 pub var evening = Evening(gatherings.all[0])
+pub var draft: Draft? = none
+var history = undo.History<Evening>.new()
+
+pub live gathering = gatherings.all[@gathering_index]
+pub live can_undo = @history.can_undo()
+
+pub fn start(index: Int) {
+  @gathering_index = index
+  @evening = Evening(gatherings.all[index])
+  @history.clear()
+  tidy_up()
+}
+
+pub fn take_back() {
+  @history.undo(edit @evening)
+  tidy_up()
+}
+
+// Choosing the card that's already chosen puts it back.
+pub fn choose_card(card: Card) {
+  if @draft?.card == card or @evening.refusal(card, []) is not none { return put_card_back() }
+  @draft = Draft { card }
+  if card.move_with([]) is some(move) { play(move) }
+}
+
+pub fn put_card_back() { @draft = none }
+
+// Choosing the same person twice lets them off.
+pub fn choose_person(person: Person) {
+  Draft { card, people, .. } = @draft else return
+  chosen = if people.has(person) { [] } else { people + [person] }
+  if @evening.refusal(card, chosen) is some(refusal) {
+    @draft = Draft { card, people, refusal }
+  } else if card.move_with(chosen) is some(move) {
+    play(move)
+  } else {
+    @draft = Draft { card, people: chosen }
+  }
+}
+
+pub fn can_choose(person: Person) -> Bool {
+  @draft is some(draft) and @evening.refusal(draft.card, draft.people + [person]) is none
+}
+
+pub fn is_chosen(person: Person) -> Bool { @draft is some(draft) and draft.people.has(person) }
+
+fn play(move: Move) {
+  @history.change(edit @evening, it => it.play(move)) catch _ { panic("the move was checked") }
+  tidy_up()
+}
+
+fn tidy_up() { @draft = none }

@@ -59,6 +59,13 @@
   line-height: 1.3;
 }
 
+.relative button:hover { filter: brightness(1.08) }
+.relative .eligible, .relative .eligible:hover { filter: drop-shadow(0 0 2px white) drop-shadow(0 0 7px #ffd75e) }
+.eligible .name { background: var(--gold); animation: beckon 0.6s ease-in-out infinite alternate }
+.chosen .name { background: var(--ink); color: var(--gold); outline: 2px solid var(--gold) }
+
+@keyframes beckon { to { scale: 1.14 } }
+
 /* On a phone, the kitchen and the porch go below the parlor. */
 @container (width < 520px) {
   .house { --unit: calc(100cqw / 660); height: calc(980 * var(--unit)) }

@@ -31,7 +31,13 @@ view Relative(person: Person) {
     class="relative of-{person.name} in-{@room.name}"
     style.--offset={staging.offset(@party, person)}
   >
-    <button class="plain" aria-label="{person.title}, {@room.place}">
+    <button
+      class="plain"
+      class.eligible={game.can_choose(person)}
+      class.chosen={game.is_chosen(person)}
+      aria-label="{person.title}, {@room.place}"
+      on.click={game.choose_person(person)}
+    >
       <Figure person={person} mood={staging.mood(game.evening, person)}/>
       <span class="name">{person.title}</span>
     </button>

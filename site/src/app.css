@@ -1,0 +1,26 @@
+.page { max-width: 96rem; margin: auto; padding: 0.6rem 1.25rem 1.5rem; color: var(--ink) }
+
+header { display: flex; flex-wrap: wrap; align-items: center; justify-content: space-between; gap: 0.2rem 1rem }
+h1 { margin: 0; color: var(--paper); font-size: clamp(1.5rem, 3vw, 2rem) }
+h1 em { color: var(--gold) }
+nav { display: flex; flex-wrap: wrap }
+
+.tool { border: 0; background: none; box-shadow: none; color: var(--paper) }
+.tool:hover:enabled { background: #ffffff1f }
+
+main { display: grid; grid-template-columns: minmax(0, 1fr) 21.5rem; align-items: start; gap: 1rem; margin-top: 0.4rem }
+.play { display: flex; flex-direction: column; gap: 0.6rem }
+
+.intro { margin: 0; color: var(--faded-paper); line-height: 1.35 }
+.intro strong { color: var(--gold) }
+
+@media (width < 1060px) {
+  main { grid-template-columns: minmax(0, 1fr) }
+}
+
+@media (width < 620px) {
+  .page { padding-inline: 0.5rem }
+  nav { flex: 1 0 100%; justify-content: space-between }
+  .tool { gap: 0.2rem; padding-inline: 0.2rem; font-size: 0.85rem }
+  .intro { font-size: 0.9rem }
+}

@@ -1,0 +1,44 @@
+.prompt { min-height: 2.8em; margin: 0 0 0.9rem; line-height: 1.4 }
+.refusal { color: #b3202f }
+
+.hand { display: flex; gap: 0.6rem }
+
+.move {
+  position: relative;
+  display: grid;
+  flex: 1;
+  justify-content: center;
+  justify-items: center;
+  gap: 0;
+  padding: 0.6rem 0.3rem 0.5rem;
+  border: 2px solid var(--ink);
+  border-radius: var(--radius);
+  background: white;
+  box-shadow: 0 3px 0 var(--ink);
+  cursor: pointer;
+  transition: translate 0.15s, background 0.15s;
+}
+
+.move b { display: flex; align-items: center; gap: 0.4rem; font-size: 1.15rem }
+.move:hover:enabled { translate: 0 -2px }
+.move[aria-pressed="true"] { background: var(--gold) }
+.move:disabled { opacity: 0.45; box-shadow: none; cursor: default }
+.move small { color: inherit }
+
+.left {
+  position: absolute;
+  top: -0.7rem;
+  right: 0.4rem;
+  padding: 0 0.5em;
+  border-radius: 1em;
+  background: var(--ink);
+  color: var(--paper);
+  font-size: 0.8rem;
+}
+
+@media (width < 620px) {
+  .prompt { min-height: 4.2em; font-size: 0.9rem }
+  .hand { gap: 0.3rem }
+  .move b { flex-direction: column; gap: 0; font-size: 0.85rem }
+  .move small { display: none }
+}
