@@ -9,7 +9,7 @@ nav { display: flex; flex-wrap: wrap }
 .tool:hover:enabled { background: #ffffff1f }
 
 main { display: grid; grid-template-columns: minmax(0, 1fr) 21.5rem; align-items: start; gap: 1rem; margin-top: 0.4rem }
-.play { display: flex; flex-direction: column; gap: 0.6rem }
+.play, aside { display: flex; flex-direction: column; gap: 0.6rem }
 
 .intro { margin: 0; color: var(--faded-paper); line-height: 1.35 }
 .intro strong { color: var(--gold) }

@@ -3,6 +3,7 @@ import widgets/tooltips
 import ./cards { Hand, Prompt }
 import ./game
 import ./house { House }
+import ./minds { Minds }
 import ./timetable { Timetable }
 
 view Page() {
@@ -21,6 +22,7 @@ view Page() {
         </section>
         <Timetable/>
       </div>
+      <aside><Minds/></aside>
     </main>
     <tooltips.Tooltips/>
   </div>

@@ -17,7 +17,7 @@ test "a whisper uses up a card and a course, and feeds the elephant" {
   expect tab.texts(css(".course")) == ["Coats off", "Now: Tea", "Scones", "Goodbyes"]
   expect tab.is_visible("Parlor, with 3-ton elephant")
   play(tab, [:whisper(:walter, :gran)])
-  expect tab.is_disabled(css(".move.whisper")) and tab.is_visible("Parlor, with 3-ton elephant")
+  expect tab.is_disabled(css(".move.is-whisper")) and tab.is_visible("Parlor, with 3-ton elephant")
 }
 
 test "the timetable says who will be where" {

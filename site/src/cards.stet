@@ -29,7 +29,7 @@ pub view Hand() {
 
 view CardButton(card: Card) {
   <button
-    class="plain move {card.name}"
+    class="plain move is-{card.name}"
     aria-pressed={game.draft?.card == card}
     disabled={game.evening.refusal(card, []) is not none}
     on.click={game.choose_card(card)}

@@ -11,6 +11,10 @@ pub data Draft { card: Card, people: List<Person> = [], refusal: Refusal? = none
 pub var gathering_index = 0
 pub var evening = Evening(gatherings.all[0])
 pub var draft: Draft? = none
+pub var thinker = @evening.party.guests[0]
+
+// What was known before the move that has just been made, so that new thoughts can stand out.
+pub var known_before = @evening.party.known
 var history = undo.History<Evening>.new()
 
 pub live gathering = gatherings.all[@gathering_index]
@@ -19,6 +23,7 @@ pub live can_undo = @history.can_undo()
 pub fn start(index: Int) {
   @gathering_index = index
   @evening = Evening(gatherings.all[index])
+  @thinker = gatherings.all[index].insiders[0]
   @history.clear()
   tidy_up()
 }
@@ -37,8 +42,11 @@ pub fn choose_card(card: Card) {
 
 pub fn put_card_back() { @draft = none }
 
+pub fn look_inside(person: Person) { @thinker = person }
+
 // Choosing the same person twice lets them off.
 pub fn choose_person(person: Person) {
+  look_inside(person)
   Draft { card, people, .. } = @draft else return
   chosen = if people.has(person) { [] } else { people + [person] }
   if @evening.refusal(card, chosen) is some(refusal) {
@@ -57,8 +65,12 @@ pub fn can_choose(person: Person) -> Bool {
 pub fn is_chosen(person: Person) -> Bool { @draft is some(draft) and draft.people.has(person) }
 
 fn play(move: Move) {
-  @history.change(edit @evening, it => it.play(move)) catch _ { panic("the move was checked") }
   tidy_up()
+  @history.change(edit @evening, it => it.play(move)) catch _ { panic("the move was checked") }
 }
 
-fn tidy_up() { @draft = none }
+// Clears away what's left of the last move.
+fn tidy_up() {
+  @draft = none
+  @known_before = @evening.party.known
+}

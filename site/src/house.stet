@@ -4,6 +4,7 @@ import ./figures { Figure }
 import ./game
 import ./rooms
 import ./staging
+import ./thoughts { Glimpse }
 
 pub view House() {
   <section class="stage" aria-label="The house">
@@ -38,7 +39,12 @@ view Relative(person: Person) {
       aria-label="{person.title}, {@room.place}"
       on.click={game.choose_person(person)}
     >
-      <Figure person={person} mood={staging.mood(game.evening, person)}/>
+      if @party.known.knows(person) { <Glimpse thinker={person}/> }
+      <Figure
+        person={person}
+        mood={staging.mood(game.evening, person)}
+        has_glass={staging.has_glass(game.evening, person)}
+      />
       <span class="name">{person.title}</span>
     </button>
   </div>

@@ -3,7 +3,7 @@ import test_tabs { BrowserTab, css }
 import ./family { Person }
 import ./moves { Card, Move }
 
-pub fn pick_card(tab: BrowserTab, card: Card) { tab.click(css(".move.{card.name}")) }
+pub fn pick_card(tab: BrowserTab, card: Card) { tab.click(css(".move.is-{card.name}")) }
 
 pub fn pick(tab: BrowserTab, person: Person) { tab.click(css(".relative.of-{person.name} button")) }
 

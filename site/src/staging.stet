@@ -45,3 +45,13 @@ pub fn mood(evening: Evening, person: Person) -> Mood {
   if evening.slighted().has(person) { return :cross }
   if evening.party.is_ready(person) { :resolved } else { :uneasy }
 }
+
+// A raised glass shows who would give the toast if they were asked, or who gave it.
+pub fn has_glass(evening: Evening, person: Person) -> Bool {
+  if person.is_impulsive { return false }
+  if evening.is_over {
+    evening.announcement?.speaker == person
+  } else {
+    evening.party.is_ready(person)
+  }
+}
