@@ -1,6 +1,7 @@
 import icons { Icon }
 import widgets/tooltips
 import ./cards { Hand, Prompt }
+import ./diary { Diary }
 import ./game
 import ./house { House }
 import ./minds { Minds }
@@ -22,7 +23,7 @@ view Page() {
         </section>
         <Timetable/>
       </div>
-      <aside><Minds/></aside>
+      <aside><Minds/><Diary/></aside>
     </main>
     <tooltips.Tooltips/>
   </div>

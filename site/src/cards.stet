@@ -3,6 +3,7 @@ import icons { Icon }
 import ./game
 import ./moves { Card }
 import ./prompts
+import ./story
 
 pub view Prompt() {
   <p class="prompt" role="status">
@@ -12,6 +13,9 @@ pub view Prompt() {
       }
       <strong>"{prompts.question(draft.card, draft.people)} "</strong>
       {prompts.rule(draft.card)}
+    } else if story.so_far(game.evening).last() is some(latest) {
+      {latest}
+      if game.evening.courses_to_come.is_empty() { <strong>" This is your last move."</strong> }
     } else {
       <strong>"Choose a move, then the people in the house who make it. "</strong>
       "Each move takes one course."

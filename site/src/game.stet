@@ -1,16 +1,23 @@
 // The game that's being played, and the move that the player is putting together.
 import extra/undo
-import ./evening { Evening }
-import ./family { Person }
+import ./evening { Beat, Evening }
+import ./family { Course, Person }
 import ./gatherings
 import ./moves { Card, Move, Refusal }
+import ./party { Party }
+
+const replay_time = 2400ms
 
 // A card that's waiting for its people. `refusal` says why the last one picked wouldn't do.
 pub data Draft { card: Card, people: List<Person> = [], refusal: Refusal? = none }
 
+// A move takes effect at once, but the stage lingers on it for a moment before people walk on.
+pub data Replay { beat: Beat, course: Course }
+
 pub var gathering_index = 0
 pub var evening = Evening(gatherings.all[0])
 pub var draft: Draft? = none
+pub var replay: Replay? = none
 pub var thinker = @evening.party.guests[0]
 
 // What was known before the move that has just been made, so that new thoughts can stand out.
@@ -18,6 +25,7 @@ pub var known_before = @evening.party.known
 var history = undo.History<Evening>.new()
 
 pub live gathering = gatherings.all[@gathering_index]
+pub live on_stage = Party { ..@evening.party, course: @replay?.course else @evening.party.course }
 pub live can_undo = @history.can_undo()
 
 pub fn start(index: Int) {
@@ -36,6 +44,7 @@ pub fn take_back() {
 // Choosing the card that's already chosen puts it back.
 pub fn choose_card(card: Card) {
   if @draft?.card == card or @evening.refusal(card, []) is not none { return put_card_back() }
+  @replay = none
   @draft = Draft { card }
   if card.move_with([]) is some(move) { play(move) }
 }
@@ -66,11 +75,24 @@ pub fn is_chosen(person: Person) -> Bool { @draft is some(draft) and draft.peopl
 
 fn play(move: Move) {
   tidy_up()
+  course = @evening.party.course
   @history.change(edit @evening, it => it.play(move)) catch _ { panic("the move was checked") }
+  was_toasted = move is :toast(asked) and @evening.announcement?.speaker == asked
+  if move != :wait and not was_toasted { linger(course) }
+}
+
+action linger(course: Course) {
+  restart if running
+
+  beat = @evening.beats.last() else return
+  @replay = Replay { beat, course }
+  await sleep(replay_time)
+  @replay = none
 }
 
 // Clears away what's left of the last move.
 fn tidy_up() {
   @draft = none
+  @replay = none
   @known_before = @evening.party.known
 }

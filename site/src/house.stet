@@ -1,4 +1,5 @@
 // The house in cutaway, with the family in it.
+import ./balloons { Balloon }
 import ./family { Person, Room }
 import ./figures { Figure }
 import ./game
@@ -25,12 +26,12 @@ pub view House() {
 }
 
 view Relative(person: Person) {
-  live party = game.evening.party
+  live party = game.on_stage
   live room = @party.course.room_of(person)
 
   <div
     class="relative of-{person.name} in-{@room.name}"
-    style.--offset={staging.offset(@party, person)}
+    style.--offset={staging.offset(@party, person, game.replay?.beat.move else :wait)}
   >
     <button
       class="plain"
@@ -47,5 +48,6 @@ view Relative(person: Person) {
       />
       <span class="name">{person.title}</span>
     </button>
+    <Balloon person={person}/>
   </div>
 }

@@ -2,14 +2,18 @@
 import ./evening { Evening }
 import ./faces { Mood }
 import ./family { Person }
+import ./moves { Move }
 import ./party { Party }
 
-// How far a guest stands from the middle of their room.
-pub fn offset(party: Party, person: Person) -> Int {
+// How far a guest stands from the middle of their room. A whispering pair stand together.
+pub fn offset(party: Party, person: Person, move: Move) -> Int {
   room = party.course.room_of(person)
-  lineup = party.people_in(room)
+  pair = if move is :whisper(_, _) { move.people() } else { [] }
+  lineup = party.people_in(room).sorted_by(guest => not pair.has(guest))
   place = lineup.find(person) else return 0
-  if room == :parlor {
+  if room == :parlor and lineup.size == 2 and pair.has(person) {
+    parlor_places(3)[place]
+  } else if room == :parlor {
     parlor_places(lineup.size)[place]
   } else {
     place * 100 - (lineup.size - 1) * 50

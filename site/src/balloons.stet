@@ -1,0 +1,31 @@
+// What's said and noticed on stage while a move plays out.
+import icons { Icon }
+import ./evening { Beat }
+import ./family { Person }
+import ./game
+import ./story
+
+// Screen readers get all of this from the story instead.
+pub view Balloon(person: Person) {
+  if game.replay is some(replay) {
+    if replay.beat.move.people().first() == person {
+      <p class="speech" aria-hidden="true">{story.line(replay.beat)}</p>
+    } else {
+      <Reaction person={person} beat={replay.beat}/>
+    }
+  } else if game.evening.announcement?.speaker == person {
+    <p class="speech aloud" aria-hidden="true">{story.announced(person)}</p>
+  }
+}
+
+view Reaction(person: Person, beat: Beat) {
+  if beat.newcomers.has(person) {
+    <span class="reaction startled" aria-hidden="true">"!"</span>
+  } else if beat.exchange.involves(person) {
+    <span class="reaction">
+      if beat.move is :remark(_) { <Icon name={icons.ear}/> } else { <Icon name={icons.eye}/> }
+    </span>
+  } else if beat.move.people().has(person) {
+    <span class="reaction" aria-hidden="true">"?"</span>
+  }
+}

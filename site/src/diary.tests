@@ -1,0 +1,37 @@
+import test_tabs { css, open_tab, wait }
+import ./playing { pick_card, play }
+
+with test_tabs
+
+test "the diary tells what each move did" {
+  tab = open_tab("/")
+  play(tab, [:toast(:walter), :whisper(:walter, :gran), :whisper(:gran, :felix)])
+  expect tab.is_visible("This is your last move.")
+  play(tab, [:toast(:walter)])
+  expect tab.texts(css(".diary li")) == [
+    "Coats off. Walter taps a glass, looks from face to face, and drinks to the new gutters.",
+    "Tea. Walter whispers to Gran, who had no idea. They’re allies now.",
+    "Scones. Gran whispers to Felix, who knew already. They’re allies now. Walter notices, and can tell what it’s about.",
+    "Goodbyes. Walter taps a glass, and says it out loud.",
+  ]
+  expect tab.texts(css(".speech")) == ["Everyone: I’m selling the business."]
+}
+
+test "people walk on once a move has played out, or as soon as the next one is begun" {
+  tab = open_tab("/")
+  play(tab, [:whisper(:walter, :gran)])
+  expect tab.texts(css(".of-walter .speech")) == ["Psst. About the firm…"]
+  expect tab.texts(css(".of-gran .reaction")) == ["!"] and tab.count(css(".reaction")) == 1
+  expect tab.is_visible("Felix, on the porch")
+  if each(true, false) { wait(3s) } else { pick_card(tab, :whisper) }
+  expect tab.is_visible("Felix, in the kitchen") and tab.count(css(".speech")) == 0
+}
+
+test "Undo stops a move that's still playing out" {
+  tab = open_tab("/")
+  play(tab, [:whisper(:walter, :gran)])
+  tab.click("Undo")
+  expect tab.count(css(".speech")) == 0 and tab.count(css(".diary li")) == 0
+  wait(3s)
+  expect tab.is_visible("Felix, on the porch")
+}
