@@ -1,4 +1,5 @@
-.page { max-width: 96rem; margin: auto; padding: 0.6rem 1.25rem 1.5rem; color: var(--ink) }
+/* The width follows the window's height, so that the house and the cards fit on one screen. */
+.page { max-width: clamp(70rem, 200dvh - 20rem, 104rem); margin: auto; padding: 0.6rem 1.25rem 1.5rem; color: var(--ink) }
 
 header { display: flex; flex-wrap: wrap; align-items: center; justify-content: space-between; gap: 0.2rem 1rem }
 h1 { margin: 0; color: var(--paper); font-size: clamp(1.5rem, 3vw, 2rem) }

@@ -2,6 +2,7 @@ import icons { Icon }
 import widgets/tooltips
 import ./cards { Hand, Prompt }
 import ./diary { Diary }
+import ./finale { Finale }
 import ./game
 import ./house { House }
 import ./minds { Minds }
@@ -18,8 +19,12 @@ view Page() {
         <p class="intro"><strong>"{game.gathering.title}. "</strong>{game.gathering.intro}</p>
         <House/>
         <section class="sheet controls" aria-label="Your move">
-          <Prompt/>
-          <Hand/>
+          if game.evening.ending() is some(ending) {
+            <Finale ending={ending}/>
+          } else {
+            <Prompt/>
+            <Hand/>
+          }
         </section>
         <Timetable/>
       </div>

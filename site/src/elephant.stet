@@ -24,6 +24,17 @@ pub view Elephant(tons: Int) {
   </g>
 }
 
+// After the best ending, it's light enough to leave by balloon.
+pub view DepartingElephant() {
+  <svg viewBox="-300 -900 600 920" role="img" aria-label="The elephant, floating away">
+    <path d="M0-390l-150-220M0-390v-290M0-390l150-220" stroke="#fffaf0" stroke-width="5"/>
+    <ellipse cx="-170" cy="-690" rx="95" ry="112" fill="#ee8fae"/>
+    <ellipse cx="170" cy="-690" rx="95" ry="112" fill="#7fae4a"/>
+    <ellipse cy="-770" rx="100" ry="118" fill="#f2c14e"/>
+    <g stroke-linecap="round" stroke-linejoin="round"><Body/><Head is_disguised={false}/></g>
+  </svg>
+}
+
 // The secret, as it appears in a thought.
 pub view ElephantMark() {
   <svg class="mark" viewBox="-20 -18 40 38" aria-hidden="true">

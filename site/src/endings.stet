@@ -1,4 +1,5 @@
 // How an evening ends, which depends on how the news came out.
+import json { Json }
 import ./family { Person }
 
 pub const most_peanuts = 3
@@ -20,6 +21,8 @@ pub table Ending | title: Str                     | peanuts: Int {
   scene          | "The Scene"                    | 0
   unspoken       | "The Elephant Moves In"        | 0
 }
+
+pub Ending is Json
 
 // `slighted` has the proud relatives who heard last.
 pub fn judge(announcement: Announcement, slighted: [Person]) -> Ending {

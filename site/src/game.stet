@@ -1,10 +1,12 @@
 // The game that's being played, and the move that the player is putting together.
+import storage
 import extra/undo
 import ./evening { Beat, Evening }
 import ./family { Course, Person }
 import ./gatherings
 import ./moves { Card, Move, Refusal }
 import ./party { Party }
+import ./progress { Progress, Result }
 
 const replay_time = 2400ms
 
@@ -24,6 +26,8 @@ pub var thinker = @evening.party.guests[0]
 pub var known_before = @evening.party.known
 var history = undo.History<Evening>.new()
 
+live saved = storage.slot("progress", Progress {})
+pub live achieved = @saved.value
 pub live gathering = gatherings.all[@gathering_index]
 pub live on_stage = Party { ..@evening.party, course: @replay?.course else @evening.party.course }
 pub live can_undo = @history.can_undo()
@@ -77,9 +81,12 @@ fn play(move: Move) {
   tidy_up()
   course = @evening.party.course
   @history.change(edit @evening, it => it.play(move)) catch _ { panic("the move was checked") }
+  if @evening.ending() is some(ending) { remember(Result { gathering: @gathering.title, ending }) }
   was_toasted = move is :toast(asked) and @evening.announcement?.speaker == asked
   if move != :wait and not was_toasted { linger(course) }
 }
+
+fn remember(reached: Result) { @saved.change(it => it.record(reached)) }
 
 action linger(course: Course) {
   restart if running

@@ -16,6 +16,21 @@
 
 .factory { position: absolute; top: 0; right: 0; width: calc(310 * var(--unit)) }
 
+.departing {
+  position: absolute;
+  top: calc(14 * var(--unit));
+  left: 7%;
+  width: calc(140 * var(--unit));
+  animation: depart 4s ease-in-out 0.5s backwards, drift 3s ease-in-out infinite alternate;
+}
+
+@keyframes depart {
+  from { left: 44%; translate: 0 120%; scale: 2; opacity: 0 }
+  15% { opacity: 1 }
+}
+
+@keyframes drift { from { rotate: -5deg } to { rotate: 5deg } }
+
 .room {
   position: absolute;
   left: calc((var(--center) - var(--width) / 2) * var(--unit));

@@ -1,5 +1,6 @@
 // The house in cutaway, with the family in it.
 import ./balloons { Balloon }
+import ./elephant { DepartingElephant }
 import ./family { Person, Room }
 import ./figures { Figure }
 import ./game
@@ -20,6 +21,7 @@ pub view House() {
           if tons == 0 { "Parlor" } else { "Parlor, with {tons}-ton elephant" }
         </span>
       </div>
+      if game.evening.ending() == :together { <div class="departing"><DepartingElephant/></div> }
       for person in game.evening.party.guests { <Relative person={person}/> }
     </div>
   </section>

@@ -1,0 +1,43 @@
+import test_tabs { css, open_tab }
+import ./playing { play }
+
+with test_tabs
+
+test "the best ending earns three peanuts, and leads on to the next gathering" {
+  tab = open_tab("/")
+  play(tab, [:whisper(:walter, :gran), :whisper(:walter, :june), :toast(:walter)])
+  expect tab.texts(css(".finale h2")) == ["The Elephant Takes Its Leave"]
+  expect tab.count(css(".finale .earned")) == 3 and tab.count(css(".move")) == 0
+  expect tab.count(css(".departing")) == 1 and tab.is_visible("SOLD")
+  tab.click("Next: Thin Walls")
+  expect tab.is_visible("Now: Sherry") and tab.is_disabled("Undo") and not tab.is_visible("SOLD")
+}
+
+test "an ending names whoever it went wrong for" {
+  tab = open_tab("/")
+  play(tab, [:whisper(:walter, :gran), :toast(:walter)])
+  expect tab.has_text(css(".epilogue"), "Felix comes in afterward")
+  expect tab.is_visible("Parlor, with 1-ton elephant")
+  tab.click("Undo")
+  play(tab, [:wait, :toast(:walter)])
+  expect tab.has_text(css(".epilogue"), "nobody had warned June.")
+  expect tab.count(css(".finale .earned")) == 2 and tab.count(css(".of-june .shocked")) == 1
+  tab.click("Play it again")
+  play(tab, [:whisper(:walter, :june), :wait, :toast(:walter)])
+  expect tab.has_text(css(".epilogue"), "Gran turns out to have heard last.")
+  expect tab.count(css(".finale .earned")) == 1 and tab.count(css(".of-gran .cross")) == 1
+}
+
+test "if nobody speaks, the elephant stays" {
+  tab = open_tab("/")
+  play(tab, [:wait, :wait, :wait, :wait])
+  expect tab.texts(css(".finale h2")) == ["The Elephant Moves In"]
+  expect tab.count(css(".finale .earned")) == 0 and tab.is_visible("Parlor, with 2-ton elephant")
+}
+
+test "a game can be finished when there's no room to save it" {
+  tab = open_tab("/")
+  tab.set_storage_full(true)
+  play(tab, [:whisper(:walter, :gran), :toast(:walter)])
+  expect tab.texts(css(".finale h2")) == ["What Did I Miss?"]
+}

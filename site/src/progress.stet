@@ -1,0 +1,23 @@
+// What the player has achieved, which the browser keeps.
+import json { Json }
+import ./endings { Ending }
+
+pub data Result { gathering: Text, ending: Ending }
+pub data Progress { results: List<Result> = [] }
+
+Result is Json
+pub Progress is Json
+
+pub fn Progress.record(edit self, reached: Result) {
+  claim @results.has(reached)
+  claim every earlier in old @results { @results.has(earlier) }
+
+  if not @results.has(reached) { @results.push(reached) }
+}
+
+// The most peanuts that a gathering has ever earned.
+pub fn Progress.peanuts(self, gathering: Str) -> Int {
+  @results.filter(it => it.gathering == gathering).map(it => it.ending.peanuts).max() else 0
+}
+
+pub fn Progress.has_seen(self, ending: Ending) -> Bool { @results.any(it => it.ending == ending) }
