@@ -1,5 +1,6 @@
 import icons { Icon }
 import widgets/tooltips
+import ./album { Album }
 import ./cards { Hand, Prompt }
 import ./diary { Diary }
 import ./finale { Finale }
@@ -7,6 +8,8 @@ import ./game
 import ./house { House }
 import ./minds { Minds }
 import ./timetable { Timetable }
+
+var shows_album = false
 
 view Page() {
   <div class="light page">
@@ -30,6 +33,7 @@ view Page() {
       </div>
       <aside><Minds/><Diary/></aside>
     </main>
+    if @shows_album { <Album on.close={@shows_album = false}/> }
     <tooltips.Tooltips/>
   </div>
 }
@@ -41,6 +45,9 @@ view Toolbar() {
     </button>
     <button class="tool" disabled={not game.can_undo} on.click={game.start(game.gathering_index)}>
       <Icon name={icons.rotate_ccw}/>"Restart"
+    </button>
+    <button class="tool" on.click={@shows_album = true}>
+      <Icon name={icons.book_open}/>"Gatherings"
     </button>
   </nav>
 }

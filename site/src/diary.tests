@@ -1,5 +1,5 @@
 import test_tabs { css, open_tab, wait }
-import ./playing { pick_card, play }
+import ./playing { open_gathering, pick, pick_card, play }
 
 with test_tabs
 
@@ -34,4 +34,40 @@ test "Undo stops a move that's still playing out" {
   expect tab.count(css(".speech")) == 0 and tab.count(css(".diary li")) == 0
   wait(3s)
   expect tab.is_visible("Felix, on the porch")
+}
+
+test "a glance is missed, caught or shared, by what each of the two knows" {
+  tab = open_tab("/")
+  open_gathering(tab, "Little Pitchers")
+  play(tab, [:glance(:walter, :june)])
+  expect tab.texts(css(".prompt"))
+    == ["Walter gives June a meaningful look. June recommends eye drops."]
+  open_gathering(tab, "Everybody Knows")
+  play(tab, [:glance(:walter, :june), :glance(:june, :walter)])
+  expect tab.texts(css(".diary li")) == [
+    "Juice. Walter gives June a meaningful look. June understands it, but Walter can’t be sure of that.",
+    "Eggs. June holds Walter’s eye, knowing that Walter knows. They’re allies now.",
+  ]
+}
+
+test "Felix's gossip is too much for Pip" {
+  tab = open_tab("/")
+  open_gathering(tab, "The Grapevine")
+  play(tab, [:whisper(:felix, :walter), :whisper(:felix, :vivian), :wait, :whisper(:felix, :pip)])
+  expect tab.texts(css(".diary li:last-child")) == [
+    "Cheese. Felix whispers to Pip, who had no idea. They’re allies now. Felix adds that Walter and Vivian know too. Vivian notices, and can tell what it’s about. Then Pip can hold it in no longer.",
+  ]
+  expect tab.texts(css(".finale h2")) == ["Out of the Mouths of Babes"]
+}
+
+test "Vivian makes a scene on finding a second person who knows" {
+  tab = open_tab("/")
+  open_gathering(tab, "Vivian Drops In")
+  play(tab, [:wait, :wait, :remark(:walter)])
+  expect tab.texts(css(".prompt"))
+    == ["Walter mutters a little too loudly. June, Gran and Vivian pretend not to have heard."]
+  pick(tab, :vivian)
+  expect tab.texts(css(".nerve")) == ["Holding it in: 1 of 2"]
+  play(tab, [:glance(:june, :vivian)])
+  expect tab.texts(css(".finale h2")) == ["The Scene"]
 }

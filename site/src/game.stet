@@ -1,6 +1,7 @@
 // The game that's being played, and the move that the player is putting together.
 import storage
 import extra/undo
+import ./endings { most_peanuts }
 import ./evening { Beat, Evening }
 import ./family { Course, Person }
 import ./gatherings
@@ -31,6 +32,11 @@ pub live achieved = @saved.value
 pub live gathering = gatherings.all[@gathering_index]
 pub live on_stage = Party { ..@evening.party, course: @replay?.course else @evening.party.course }
 pub live can_undo = @history.can_undo()
+
+// Someone who comes back begins at the first gathering that they haven't yet got right.
+task resume {
+  start(gatherings.all.find_where(it => @achieved.peanuts(it.title) < most_peanuts) else 0)
+}
 
 pub fn start(index: Int) {
   @gathering_index = index

@@ -13,3 +13,8 @@ pub fn play(tab: BrowserTab, steps: [Move]) {
     for person in move.people() { pick(tab, person) }
   }
 }
+
+pub fn open_gathering(tab: BrowserTab, title: Str) {
+  tab.click("Gatherings")
+  tab.click(css(".invitation", showing: title))
+}

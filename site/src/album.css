@@ -1,0 +1,23 @@
+.invitations { display: grid; grid-template-columns: repeat(auto-fill, minmax(9.5rem, 1fr)); gap: 0.6rem }
+
+.invitation {
+  --cameo: 1.35rem;
+  display: grid;
+  justify-content: center;
+  justify-items: center;
+  gap: 0.35rem;
+  padding: 0.6rem 0.2rem;
+  border: 2px solid var(--ink);
+  border-radius: var(--radius);
+  background: white;
+  cursor: pointer;
+}
+
+.invitation:hover, .invitation[aria-current="true"] { background: #fbe6ae }
+.invitation span { display: flex; gap: 1px }
+
+dl { display: grid; grid-template-columns: repeat(auto-fill, minmax(16rem, 1fr)); gap: 0.6rem 1.5rem; margin: 0 }
+dt { display: flex; align-items: center; gap: 0.5rem; color: inherit; font-weight: bold }
+dd { margin: 0; font-size: 0.9rem; line-height: 1.3 }
+.unseen { color: #766a66 }
+.unseen dt { font-style: italic; font-weight: normal }

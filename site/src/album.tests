@@ -1,0 +1,45 @@
+import test_tabs { css, open_tab }
+import ./playing { open_gathering, pick, pick_card, play }
+
+with test_tabs
+
+test "the album keeps the best result and every ending, and a reload goes on from there" {
+  tab = open_tab("/")
+  play(tab, [:whisper(:walter, :gran), :whisper(:walter, :june), :toast(:walter)])
+  tab.click("Undo")
+  play(tab, [:wait, :wait])
+  tab.reload()
+  expect tab.is_visible("Now: Sherry")
+  tab.click("Gatherings")
+  expect tab.count(css(".invitation:first-child .earned")) == 3
+  expect tab.count(css(".invitation .earned")) == 3
+  expect tab.is_visible("Endings found: 2 of 7")
+  expect tab.texts(css("dl :not(.unseen) dt"))
+    == ["The Elephant Takes Its Leave", "The Elephant Moves In"]
+}
+
+test "two tabs add to the same album" {
+  (first, second) = (open_tab("/"), open_tab("/"))
+  play(first, [:whisper(:walter, :gran)])
+  play(second, [:whisper(:walter, :gran), :wait, :toast(:walter)])
+  play(first, [:toast(:walter)])
+  second.click("Gatherings")
+  expect second.texts(css("dl :not(.unseen) dt")) == ["The Bombshell", "What Did I Miss?"]
+}
+
+test "changing gathering in the middle of a move leaves nothing behind" {
+  tab = open_tab("/")
+  open_gathering(tab, "Little Pitchers")
+  pick_card(tab, :glance)
+  pick(tab, :pip)
+  open_gathering(tab, "Sunday Tea")
+  expect tab.count(css(".eligible")) == 0 and tab.is_visible("Walter knows")
+}
+
+test "a damaged save is an empty album" {
+  tab = open_tab("/")
+  tab.store(:local, "progress", "pickles")
+  tab.reload()
+  tab.click("Gatherings")
+  expect tab.is_visible("Endings found: 0 of 7")
+}
