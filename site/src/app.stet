@@ -1,18 +1,26 @@
 import icons { Icon }
+import widgets/shortcuts
 import widgets/tooltips
 import ./album { Album }
 import ./cards { Hand, Prompt }
+import ./commands
 import ./diary { Diary }
 import ./finale { Finale }
 import ./game
+import ./help { Help }
 import ./house { House }
 import ./minds { Minds }
 import ./timetable { Timetable }
 
 var shows_album = false
+var shows_help = false
+var listener = shortcuts.Listener()
 
 view Page() {
-  <div class="light page">
+  <div
+    class="light page"
+    on.keydown={if @listener.press(event, commands.all) is some(request) { commands.run(request) }}
+  >
     <header>
       <h1>"Nobody Mention the " <em>"Elephant"</em></h1>
       <Toolbar/>
@@ -34,12 +42,16 @@ view Page() {
       <aside><Minds/><Diary/></aside>
     </main>
     if @shows_album { <Album on.close={@shows_album = false}/> }
+    if @shows_help { <Help on.close={@shows_help = false}/> }
     <tooltips.Tooltips/>
   </div>
 }
 
 view Toolbar() {
   <nav aria-label="Game">
+    <button class="tool" disabled={game.evening.is_over} on.click={game.ask_for_hint()}>
+      <Icon name={icons.lightbulb}/>"Hint"
+    </button>
     <button class="tool" disabled={not game.can_undo} on.click={game.take_back()}>
       <Icon name={icons.undo_2}/>"Undo"
     </button>
@@ -49,5 +61,6 @@ view Toolbar() {
     <button class="tool" on.click={@shows_album = true}>
       <Icon name={icons.book_open}/>"Gatherings"
     </button>
+    <button class="tool" on.click={@shows_help = true}><Icon name={icons.info}/>"Rules"</button>
   </nav>
 }

@@ -1,5 +1,5 @@
 import test_tabs { css, open_tab }
-import ./playing { pick, pick_card, play }
+import ./playing { open_gathering, pick, pick_card, play }
 
 with test_tabs
 
@@ -66,4 +66,59 @@ test "Undo takes back one move, and Restart all of them" {
   expect tab.is_visible("Now: Scones") and tab.is_visible("Parlor, with 3-ton elephant")
   tab.click("Restart")
   expect tab.is_visible("Now: Coats off") and tab.is_disabled("Undo")
+}
+
+test "a hint follows the game, and admits when it's too late" {
+  tab = open_tab("/")
+  tab.click("Hint")
+  expect tab.is_visible("“Have Walter whisper to Gran.”")
+  play(tab, [:whisper(:walter, :june)])
+  expect not tab.is_visible("“Have Walter whisper to Gran.”")
+  tab.click("Hint")
+  expect tab.has_text(css(".prompt"), "There’s no way to three peanuts from here.")
+}
+
+test "a move can be made, dropped and undone by the keyboard" {
+  tab = open_tab("/")
+  tab.press("t")
+  expect tab.is_visible("Who raises a glass?")
+  tab.press("escape")
+  tab.press("g")  // This gathering has no glances.
+  expect tab.count(css(".eligible")) == 0
+  tab.press("w")
+  tab.press_in("Walter, in the parlor", "enter")
+  tab.press_in("Gran, in the parlor", "enter")
+  expect tab.is_visible("Now: Tea")
+  tab.press("u")
+  tab.press("u")
+  expect tab.is_visible("Now: Coats off")
+}
+
+test "reading the rules doesn't disturb a move that's half made" {
+  tab = open_tab("/")
+  pick_card(tab, :whisper)
+  pick(tab, :walter)
+  tab.click("Rules")
+  expect tab.texts(css("dialog h2")) == ["How to play"]
+  tab.press("escape")
+  expect tab.count(css("dialog")) == 0 and tab.is_visible("Walter whispers to whom?")
+}
+
+test "the last gathering can be won on a phone" {
+  tab = open_tab("/")
+  tab.resize(360, 740)
+  open_gathering(tab, "The Centenary")
+  play(tab, [:whisper(:walter, :june), :remark(:june), :glance(:vivian, :walter)])
+  play(tab, [:glance(:walter, :vivian), :whisper(:pip, :felix)])
+  expect tab.count(css(".roof.lifted")) == 1 and not tab.overflows_horizontally(css("html"))
+  play(tab, [:toast(:walter)])
+  expect tab.count(css(".finale .earned")) == 3
+  expect tab.texts(css(".finale button")) == ["Play it again"]
+}
+
+test "clicking at random never breaks the page" {
+  set_time_limit(120s)
+  tab = open_tab("/")
+  open_gathering(tab, "Vivian Drops In")
+  tab.run_random_steps(80)
 }

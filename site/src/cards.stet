@@ -13,6 +13,8 @@ pub view Prompt() {
       }
       <strong>"{prompts.question(draft.card, draft.people)} "</strong>
       {prompts.rule(draft.card)}
+    } else if game.hint is some(hint) {
+      "The elephant murmurs: " <strong>"“{prompts.suggestion(hint.move)}”"</strong>
     } else if story.so_far(game.evening).last() is some(latest) {
       {latest}
       if game.evening.courses_to_come.is_empty() { <strong>" This is your last move."</strong> }

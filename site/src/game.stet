@@ -1,6 +1,7 @@
 // The game that's being played, and the move that the player is putting together.
 import storage
 import extra/undo
+import ./advice
 import ./endings { most_peanuts }
 import ./evening { Beat, Evening }
 import ./family { Course, Person }
@@ -17,9 +18,13 @@ pub data Draft { card: Card, people: List<Person> = [], refusal: Refusal? = none
 // A move takes effect at once, but the stage lingers on it for a moment before people walk on.
 pub data Replay { beat: Beat, course: Course }
 
+// A hint has no move if the best ending is out of reach.
+pub data Hint { move: Move? }
+
 pub var gathering_index = 0
 pub var evening = Evening(gatherings.all[0])
 pub var draft: Draft? = none
+pub var hint: Hint? = none
 pub var replay: Replay? = none
 pub var thinker = @evening.party.guests[0]
 
@@ -49,6 +54,11 @@ pub fn start(index: Int) {
 pub fn take_back() {
   @history.undo(edit @evening)
   tidy_up()
+}
+
+pub fn ask_for_hint() {
+  put_card_back()
+  @hint = Hint { move: advice.plan(@evening)?.first() }
 }
 
 // Choosing the card that's already chosen puts it back.
@@ -106,6 +116,7 @@ action linger(course: Course) {
 // Clears away what's left of the last move.
 fn tidy_up() {
   @draft = none
+  @hint = none
   @replay = none
   @known_before = @evening.party.known
 }

@@ -1,6 +1,6 @@
 // The words that guide the player through a move.
 import ./family { Person }
-import ./moves { Card, Refusal }
+import ./moves { Card, Move, Refusal }
 
 pub table summary(card: Card) -> Str {
   :whisper => "Tell one person"
@@ -37,5 +37,18 @@ pub fn excuse(refusal: Refusal) -> Text {
     :in_the_dark(person) => "{person.title} doesn’t know the secret yet."
     :alone(person) => "{person.title} has nobody near enough."
     :out_of_reach(person) => "{person.title} is too far away."
+  }
+}
+
+// `move` is the next step toward the best ending, if that can still be reached.
+pub fn suggestion(move: Move?) -> Text {
+  next =
+    move else return "There’s no way to three peanuts from here. Undo a move, and ask me again."
+  match next {
+    :whisper(actor, other) => "Have {actor.title} whisper to {other.title}."
+    :glance(actor, other) => "Have {actor.title} glance at {other.title}."
+    :remark(actor) => "Have {actor.title} make a remark."
+    :toast(actor) => "Have {actor.title} give the toast."
+    :wait => "Wait for the next course."
   }
 }

@@ -1,0 +1,25 @@
+// The keyboard's shortcuts.
+import widgets/shortcuts { Command }
+import ./game
+import ./moves { Card }
+
+pub type Request = choose(Card) | put_back | undo | hint
+
+pub const all: List<Command<Request>> = [
+  Command { id: :choose(:whisper), label: "Whisper", keys: "w" },
+  Command { id: :choose(:glance), label: "Glance", keys: "g" },
+  Command { id: :choose(:remark), label: "Remark", keys: "r" },
+  Command { id: :choose(:toast), label: "Toast", keys: "t" },
+  Command { id: :put_back, label: "Put the card back", keys: "escape" },
+  Command { id: :undo, label: "Undo", keys: "u" },
+  Command { id: :hint, label: "Hint", keys: "h" },
+]
+
+pub fn run(request: Request) {
+  match request {
+    :choose(card) => game.choose_card(card)
+    :put_back => game.put_card_back()
+    :undo => game.take_back()
+    :hint => game.ask_for_hint()
+  }
+}
