@@ -4,6 +4,7 @@ import ./elephant { DepartingElephant }
 import ./family { Person, Room }
 import ./figures { Figure }
 import ./game
+import ./goals { Goals }
 import ./rooms
 import ./staging
 import ./thoughts { Glimpse }
@@ -22,6 +23,7 @@ pub view House() {
         </span>
       </div>
       if game.evening.ending() == :together { <div class="departing"><DepartingElephant/></div> }
+      if not game.evening.is_over { <Goals/> }
       for person in game.evening.party.guests { <Relative person={person}/> }
     </div>
   </section>

@@ -37,6 +37,10 @@ pub fn Party.is_ready(self, person: Person) -> Bool {
   @outlook_of(person).is_ready()
 }
 
+pub fn Party.would_toast(self, person: Person) -> Bool {
+  not person.is_impulsive and @is_ready(person)
+}
+
 // Changing what everybody else knows, in any way at all, doesn't change a relative's decision.
 pub proof fn decides_from_own_view(party: Party, other: Knowledge, person: Person) {
   require identical(party.known.mind_of(person), other.mind_of(person))

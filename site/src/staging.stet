@@ -52,10 +52,9 @@ pub fn mood(evening: Evening, person: Person) -> Mood {
 
 // A raised glass shows who would give the toast if they were asked, or who gave it.
 pub fn has_glass(evening: Evening, person: Person) -> Bool {
-  if person.is_impulsive { return false }
   if evening.is_over {
     evening.announcement?.speaker == person
   } else {
-    evening.party.is_ready(person)
+    evening.party.would_toast(person)
   }
 }
