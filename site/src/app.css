@@ -24,4 +24,5 @@ main { display: grid; grid-template-columns: minmax(0, 1fr) 21.5rem; align-items
   nav { flex: 1 0 100%; justify-content: space-between }
   .tool { gap: 0.2rem; padding-inline: 0.2rem; font-size: 0.85rem }
   .intro { font-size: 0.9rem }
+  .controls { position: sticky; bottom: 0; z-index: 2; padding: 0.6rem }
 }

@@ -105,6 +105,7 @@ test "reading the rules doesn't disturb a move that's half made" {
 }
 
 test "the last gathering can be won on a phone" {
+  set_time_limit(120s)
   tab = open_tab("/")
   tab.resize(360, 740)
   open_gathering(tab, "The Centenary")

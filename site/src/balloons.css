@@ -35,11 +35,17 @@
   clip-path: polygon(0 0, 100% 0, 50% 100%);
 }
 
-.aloud { background: #b3202f; font-style: normal; font-weight: bold }
+/* An announcement stays on the screen, so it clears the thoughts of taller neighbors. */
+.aloud {
+  bottom: max(100% + 14 * var(--unit), 305 * var(--unit));
+  background: #b3202f;
+  font-style: normal;
+  font-weight: bold;
+}
 
 .reaction {
   right: calc(-6 * var(--unit));
-  bottom: calc(118 * var(--unit));
+  bottom: calc(72 * var(--unit));
   display: grid;
   place-items: center;
   width: 1.5em;

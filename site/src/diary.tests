@@ -58,6 +58,7 @@ test "Felix's gossip is too much for Pip" {
     "Cheese. Felix whispers to Pip, who had no idea. They’re allies now. Felix adds that Walter and Vivian know too. Vivian notices, and can tell what it’s about. Then Pip can hold it in no longer.",
   ]
   expect tab.texts(css(".finale h2")) == ["Out of the Mouths of Babes"]
+  expect tab.count(css(".glass")) == 0
 }
 
 test "Vivian makes a scene on finding a second person who knows" {

@@ -19,6 +19,10 @@ pub view Finale(ending: Ending) {
       }
       if ending != :together {
         <small><b>"For three peanuts: "</b>{epilogues.cause(:together)}</small>
+      } else if game.gathering_index == gatherings.all.size - 1 {
+        <small>
+          "That was the last gathering. Look under Gatherings for any endings that you missed."
+        </small>
       }
     </div>
   </div>

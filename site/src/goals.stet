@@ -6,7 +6,7 @@ import ./game
 pub view Goals() {
   live party = game.evening.party
 
-  <ul class="goals" aria-label="What a perfect toast needs">
+  <ul class="goals" aria-label="For a perfect toast">
     <Goal words="Everyone knows" is_met={@party.in_the_dark().is_empty()}/>
     <Goal words="Nobody is slighted" is_met={game.evening.slighted().is_empty()}/>
     <Goal

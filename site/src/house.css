@@ -59,7 +59,7 @@
   transition: left 0.8s ease-in-out, bottom 0.8s ease-in-out;
 }
 
-.relative button { display: block; width: 100%; padding: 0; background: none; cursor: pointer }
+.relative button { display: block; width: 100%; padding: 0; background: none; cursor: pointer; scroll-margin-bottom: 11rem }
 
 .name {
   display: block;

@@ -38,6 +38,7 @@ test "the panel says how near each relative is to speaking, and who is slighted"
   expect tab.texts(css(".nerve")) == ["Not ready: 1 of 2"]
   pick(tab, :walter)
   expect tab.texts(css(".nerve")) == ["Ready to speak"] and tab.count(css(".nerve .of-june")) == 1
+  expect tab.texts(css(".relative:has(.glass) .name")) == ["Walter"]
   pick(tab, :felix)
   expect tab.texts(css(".nerve")) == ["Has nobody to toast"]
   pick(tab, :gran)

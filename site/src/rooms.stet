@@ -105,6 +105,7 @@ pub view Kitchen() {
       stroke-dasharray="31 31"
     />
     <path d="M5 50v320" stroke={timber} stroke-width="10"/>
+    <path d="M310 50v320" stroke={timber} stroke-width="6"/>
     <path d="M0 50l60-44h250v44z" fill={tiles}/>
     <path d="M0 52h310" stroke={timber} stroke-width="10"/>
   </svg>
@@ -143,7 +144,7 @@ pub view Factory(is_sold: Bool) {
     <text x="160" y="175" text-anchor="middle" font-size="19" fill="#a8d672">"PEMBERTON’S"</text>
     if is_sold {
       <g transform="translate(160 170) rotate(-10)">
-        <rect x="-62" y="-20" width="124" height="38" fill="#c23b4b"/>
+        <rect x="-76" y="-23" width="152" height="44" fill="#c23b4b"/>
         <text y="9" text-anchor="middle" font-size="28" font-weight="bold" fill={linen}>
           "SOLD"
         </text>

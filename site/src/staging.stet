@@ -53,7 +53,7 @@ pub fn mood(evening: Evening, person: Person) -> Mood {
 // A raised glass shows who would give the toast if they were asked, or who gave it.
 pub fn has_glass(evening: Evening, person: Person) -> Bool {
   if evening.is_over {
-    evening.announcement?.speaker == person
+    evening.announcement?.speaker == person and not person.is_impulsive
   } else {
     evening.party.would_toast(person)
   }

@@ -46,7 +46,16 @@ p, .third { display: flex; align-items: center; justify-content: center; gap: 0.
 b { font-size: 1.15rem }
 .musing { padding: 0 0.5rem 0.3rem; font-style: italic; text-align: center }
 
-ul { display: flex; flex-wrap: wrap; justify-content: center; gap: 0.25rem; margin: 0; padding: 0; list-style: none }
+ul {
+  display: flex;
+  flex-wrap: wrap;
+  align-items: center;
+  justify-content: center;
+  gap: 0.25rem;
+  margin: 0;
+  padding: 0;
+  list-style: none;
+}
 
 .second {
   --cameo: 1.6rem;
@@ -69,7 +78,7 @@ ul { display: flex; flex-wrap: wrap; justify-content: center; gap: 0.25rem; marg
 }
 
 /* These thoughts came with the last move. */
-.fresh { box-shadow: 0 0 0 2px var(--gold); animation: pop 0.5s backwards }
+.fresh { outline: 2px solid var(--gold); outline-offset: -2px; animation: pop 0.5s backwards }
 .third.fresh { animation-delay: 0.3s }
 
 @keyframes pop { from { scale: 0 } 70% { scale: 1.1 } }

@@ -27,8 +27,3 @@ li[aria-current] { background: var(--gold); color: var(--ink); font-weight: bold
 .plan .kitchen { background: #cfe0cb }
 .plan .parlor { flex: 2.2; background: #f7e7c8 }
 .plan .porch { background: #8f9ac4 }
-
-/* A short evening has room for larger faces. */
-@media (width >= 1200px) {
-  .timetable:not(:has(li:nth-child(5))) { --cameo: 1.33rem }
-}
