@@ -24,6 +24,9 @@ pub type Evening {
       @party.known.knows_that(a, b, c)
     }
   }
+  claim if @announcement is some(made) {
+    every guest in @party.guests { made.absent.has(guest) or @heard_announcement(guest) }
+  }
 
 pub fn Evening.new(gathering: Gathering) -> Evening {
   var known = Knowledge()
@@ -97,6 +100,12 @@ fn Evening.serve_next_course(edit self) {
 fn Evening.let_someone_speak(edit self, asked: Person?) {
   require not @is_over
   claim @is_over or identical(self, old self)
+
+  // The news comes out just when a guest is ready, and has been asked or doesn't wait to be.
+  claim @is_over == (any guest in old @party.guests {
+    (guest.is_impulsive or guest == asked) and (old @party).is_ready(guest)
+  })
+
   claim if @announcement is some(made) { (old @party).is_ready(made.speaker) }
   claim every p: Person {
     @heard_announcement(p) or @party.known.agrees_with(old @party.known, p)
@@ -131,6 +140,13 @@ pub fn Evening.slighted(self) -> List<Person> {
 }
 
 pub fn Evening.ending(self) -> Ending? {
+  // The best ending is never given while any guest has a doubt about any other.
+  claim if result == :together {
+    every a in @party.guests {
+      every b in @party.guests { @party.known.knows_that(a, b, a) }
+    }
+  }
+
   if @announcement is some(made) { return judge(made, @slighted()) }
   if @is_over { :unspoken } else { none }
 }

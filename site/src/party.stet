@@ -60,6 +60,14 @@ pub fn Party.whisper(edit self, speaker: Person, listener: Person) -> Exchange {
   claim @known.knows_that(speaker, listener, speaker)
   claim @known.knows_that(listener, speaker, listener)
 
+  // Unless the speaker is a gossip, nobody finds out about anyone but the pair.
+  claim every a: Person, b: Person {
+    speaker.is_gossip
+      or b == speaker
+      or b == listener
+      or @known.knows_about(a, b) == before.known.knows_about(a, b)
+  }
+
   // Apart from the pair, only such witnesses learn anything.
   claim every p: Person {
     p == speaker
