@@ -15,9 +15,12 @@ pub fn plan(evening: Evening) -> List<Move>? {
 fn search(evening: Evening, edit tried: Set<Position>) -> List<Move>? {
   if evening.ending() == :together { return [] }
   if is_hopeless(evening) { return none }
-  if not tried.add((evening.beats.size, evening.hand, evening.party.known)) { return none }
+  if not tried.add((evening.beats.size, copy evening.hand, copy evening.party.known)) {
+    return none
+  }
 
   for move in legal_moves(evening) {
+    if evening.courses_to_come.is_empty() and move is not :toast(_) { continue }
     var next = copy evening
     next.play(move) catch _ { panic("a legal move was refused") }
 
