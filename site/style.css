@@ -18,7 +18,10 @@ body, .page { background: var(--night) }
 
 .sheet { padding: 0.8rem 1rem 1rem; border-radius: 1rem; background: var(--paper) }
 
-.finale button:not(.primary), dialog header button { border: 1px solid var(--ink); background: white }
+.finale button:not(.primary), dialog header button {
+  border: 1px solid var(--ink);
+  background: white;
+}
 
 /* Each relative has a color, which their clothes, their cameo and their thoughts share. */
 .of-walter { --color: #3f6a99 }

@@ -1,4 +1,8 @@
-.invitations { display: grid; grid-template-columns: repeat(auto-fill, minmax(9.5rem, 1fr)); gap: 0.6rem }
+.invitations {
+  display: grid;
+  grid-template-columns: repeat(auto-fill, minmax(9.5rem, 1fr));
+  gap: 0.6rem;
+}
 
 .invitation {
   --cameo: 1.35rem;
@@ -16,7 +20,13 @@
 .invitation:hover, .invitation[aria-current="true"] { background: #fbe6ae }
 .invitation span { display: flex; gap: 1px }
 
-dl { display: grid; grid-template-columns: repeat(auto-fill, minmax(16rem, 1fr)); gap: 0.6rem 1.5rem; margin: 0 }
+dl {
+  display: grid;
+  grid-template-columns: repeat(auto-fill, minmax(16rem, 1fr));
+  gap: 0.6rem 1.5rem;
+  margin: 0;
+}
+
 dt { display: flex; align-items: center; gap: 0.5rem; color: inherit; font-weight: bold }
 dd { margin: 0; font-size: 0.9rem; line-height: 1.3 }
 .unseen { color: #766a66 }

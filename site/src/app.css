@@ -1,7 +1,19 @@
 /* The width follows the window's height, so that the house and the cards fit on one screen. */
-.page { max-width: clamp(70rem, 200dvh - 20rem, 104rem); margin: auto; padding: 0.6rem 1.25rem 1.5rem; color: var(--ink) }
+.page {
+  max-width: clamp(70rem, 200dvh - 20rem, 104rem);
+  margin: auto;
+  padding: 0.6rem 1.25rem 1.5rem;
+  color: var(--ink);
+}
 
-header { display: flex; flex-wrap: wrap; align-items: center; justify-content: space-between; gap: 0.2rem 1rem }
+header {
+  display: flex;
+  flex-wrap: wrap;
+  align-items: center;
+  justify-content: space-between;
+  gap: 0.2rem 1rem;
+}
+
 h1 { margin: 0; color: var(--paper); font-size: clamp(1.5rem, 3vw, 2rem) }
 h1 em { color: var(--gold) }
 nav { display: flex; flex-wrap: wrap }
@@ -9,7 +21,14 @@ nav { display: flex; flex-wrap: wrap }
 .tool { border: 0; background: none; box-shadow: none; color: var(--paper) }
 .tool:hover:enabled { background: #ffffff1f }
 
-main { display: grid; grid-template-columns: minmax(0, 1fr) 21.5rem; align-items: start; gap: 1rem; margin-top: 0.4rem }
+main {
+  display: grid;
+  grid-template-columns: minmax(0, 1fr) 21.5rem;
+  align-items: start;
+  gap: 1rem;
+  margin-top: 0.4rem;
+}
+
 .play, aside { display: flex; flex-direction: column; gap: 0.6rem }
 
 .intro { margin: 0; color: var(--faded-paper); line-height: 1.35 }

@@ -14,7 +14,13 @@
   white-space: nowrap;
 }
 
-.goals::before { content: attr(aria-label); grid-column: 1 / -1; color: var(--gold); font-weight: bold }
+.goals::before {
+  content: attr(aria-label);
+  grid-column: 1 / -1;
+  color: var(--gold);
+  font-weight: bold;
+}
+
 li { display: flex; align-items: center; gap: 0.4em; margin: 0 }
 .met { color: #b9e68a }
 

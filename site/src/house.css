@@ -59,7 +59,14 @@
   transition: left 0.8s ease-in-out, bottom 0.8s ease-in-out;
 }
 
-.relative button { display: block; width: 100%; padding: 0; background: none; cursor: pointer; scroll-margin-bottom: 11rem }
+.relative button {
+  display: block;
+  width: 100%;
+  padding: 0;
+  background: none;
+  cursor: pointer;
+  scroll-margin-bottom: 11rem;
+}
 
 .name {
   display: block;
@@ -75,7 +82,11 @@
 }
 
 .relative button:hover { filter: brightness(1.08) }
-.relative .eligible, .relative .eligible:hover { filter: drop-shadow(0 0 2px white) drop-shadow(0 0 7px #ffd75e) }
+
+.relative .eligible, .relative .eligible:hover {
+  filter: drop-shadow(0 0 2px white) drop-shadow(0 0 7px #ffd75e);
+}
+
 .eligible .name { background: var(--gold); animation: beckon 0.6s ease-in-out infinite alternate }
 .chosen .name { background: var(--ink); color: var(--gold); outline: 2px solid var(--gold) }
 

@@ -1,5 +1,12 @@
 .minds { padding: 0.6rem 0.75rem 0.9rem }
-.minds :global([role="tablist"]) { --cameo: 2.3rem; display: flex; gap: 0; border: 0; box-shadow: none }
+
+.minds :global([role="tablist"]) {
+  --cameo: 2.3rem;
+  display: flex;
+  gap: 0;
+  border: 0;
+  box-shadow: none;
+}
 
 .minds :global([role="tab"]) {
   display: flex;
@@ -34,4 +41,11 @@ p { margin: 0.35rem 0 0; font-size: 0.95rem; line-height: 1.35 }
 
 .nerve b { margin-right: auto }
 .nerve.ready { background: #c8e3b0 }
-.vacancy { flex: none; width: 1.6rem; height: 1.6rem; border: 2px dashed #a8977a; border-radius: 50% }
+
+.vacancy {
+  flex: none;
+  width: 1.6rem;
+  height: 1.6rem;
+  border: 2px dashed #a8977a;
+  border-radius: 50%;
+}

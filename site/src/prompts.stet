@@ -11,10 +11,20 @@ pub table summary(card: Card) -> Str {
 }
 
 pub table rule(card: Card) -> Str {
-  :whisper => "Two people in one room become allies. Anyone else there who already knows will notice, unseen."
-  :glance  => "It reaches the next room, and only someone who knows will understand it. If the sender knows that they know, the two become allies."
-  :remark  => "Everyone in the room overhears it, but nobody can tell who else did, not even the speaker."
-  :toast   => "Someone who’s ready will tell the whole room, which ends the evening. Anyone else loses their nerve."
+  :whisper => """
+    Two people in one room become allies. Anyone else there who already knows will notice, unseen.
+    """
+  :glance  => """
+    It reaches the next room, and only someone who knows will understand it. If the sender knows
+    that they know, the two become allies.
+    """
+  :remark  => """
+    Everyone in the room overhears it, but nobody can tell who else did, not even the speaker.
+    """
+  :toast   => """
+    Someone who’s ready will tell the whole room, which ends the evening. Anyone else loses their
+    nerve.
+    """
   :wait    => "The evening moves on by one course, as it does after any move."
 }
 

@@ -21,7 +21,10 @@ fn narrate(beat: Beat) -> Text {
   match beat.move {
     :whisper(speaker, listener) => narrate_whisper(speaker, listener, beat)
     :glance(sender, receiver) => narrate_glance(sender.title, receiver.title, beat)
-    :remark(speaker) => "{speaker.title} mutters a little too loudly. {they(beat.exchange.witnesses, "pretend")} not to have heard."
+    :remark(speaker) => """
+      {speaker.title} mutters a little too loudly. {they(beat.exchange.witnesses, "pretend")} not
+      to have heard.
+      """
     :toast(asked) =>
       "{asked.title} taps a glass, looks from face to face, and drinks to {safer_subject(asked)}."
     :wait => "Everyone agrees that it has been mild for the time of year."
@@ -45,7 +48,10 @@ fn narrate_whisper(speaker: Person, listener: Person, beat: Beat) -> Text {
 fn narrate_glance(sender: Str, receiver: Str, beat: Beat) -> Text {
   match beat.exchange.circle.size {
     0 => "{sender} gives {receiver} a meaningful look. {receiver} recommends eye drops."
-    1 => "{sender} gives {receiver} a meaningful look. {receiver} understands it, but {sender} can’t be sure of that."
+    1 => """
+      {sender} gives {receiver} a meaningful look. {receiver} understands it, but {sender} can’t
+      be sure of that.
+      """
     else => "{sender} holds {receiver}’s eye, knowing that {receiver} knows. They’re allies now."
   }
 }

@@ -12,11 +12,20 @@ pub table role(person: Person) -> Str {
 }
 
 pub table habit(person: Person) -> Str {
-  :walter => "He’ll give the toast once he’s sure of an ally in the room: he has to know that they know that he knows. For four listeners or more, he needs two allies."
+  :walter => """
+    He’ll give the toast once he’s sure of an ally in the room: he has to know that they know that
+    he knows. For four listeners or more, he needs two allies.
+    """
   :june   => "She’ll give the toast once she knows that everyone in the room knows already."
   :gran   => "She’ll give the toast once she knows that everyone in the room knows that Walter knows."
-  :felix  => "He’ll give the toast only with Gran in the room as his ally: he has to know that she knows that he knows."
-  :vivian => "She’ll make a scene as soon as she knows of two others who know, unless she has an ally by then. One whisper to her will do."
+  :felix  => """
+    He’ll give the toast only with Gran in the room as his ally: he has to know that she knows
+    that he knows.
+    """
+  :vivian => """
+    She’ll make a scene as soon as she knows of two others who know, unless she has an ally by
+    then. One whisper to her will do.
+    """
   :pip    => "She’ll blurt it out as soon as she knows of three others who know."
 }
 

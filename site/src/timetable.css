@@ -8,7 +8,14 @@
   list-style: none;
 }
 
-li { margin: 0; padding: 0.1rem 0.25rem 0.25rem; border-radius: 0.5rem; background: #303a5e; color: var(--paper) }
+li {
+  margin: 0;
+  padding: 0.1rem 0.25rem 0.25rem;
+  border-radius: 0.5rem;
+  background: #303a5e;
+  color: var(--paper);
+}
+
 li[aria-current] { background: var(--gold); color: var(--ink); font-weight: bold }
 .past { opacity: 0.5 }
 .course { display: block; font-size: 0.85rem; text-align: center }
