@@ -123,3 +123,10 @@ test "clicking at random never breaks the page" {
   open_gathering(tab, "Vivian Drops In")
   tab.run_random_steps(80)
 }
+
+test "the elephant is drawn larger when one more person knows" {
+  tab = open_tab("/")
+  expect (tab.attribute(css(".elephant"), "style") else "").contains("scale: 0.52")
+  play(tab, [:whisper(:walter, :gran)])
+  expect (tab.attribute(css(".elephant"), "style") else "").contains("scale: 0.7")
+}

@@ -1,5 +1,5 @@
 import test_tabs { css, open_tab, role }
-import ./playing { pick, play }
+import ./playing { open_gathering, pick, play }
 
 with test_tabs
 
@@ -45,4 +45,12 @@ test "the panel says how near each relative is to speaking, and who is slighted"
   expect tab.is_visible("Gran has no idea") and tab.is_visible("Proud.")
   play(tab, [:whisper(:walter, :gran)])
   expect tab.texts(css(".quirk")) == ["Slighted. She was the last to hear."]
+}
+
+test "one whisper settles Vivian, however much she finds out" {
+  tab = open_tab("/")
+  open_gathering(tab, "The Grapevine")
+  play(tab, [:whisper(:felix, :walter), :whisper(:felix, :vivian)])
+  expect tab.texts(css(".second > p")) == ["that Walter knows", "that Felix knows"]
+  expect tab.texts(css(".nerve")) == ["Has an ally, and will behave"]
 }
