@@ -87,9 +87,7 @@ pub fn Knowledge.share(edit self, exchange: Exchange) {
     @knows_that(a, b, c) == (old self).will_know(exchange, a, b, c)
   }
 
-  prove every a: Person, b: Person, c: Person { @will_be_sound(exchange, a, b, c) } by {
-    sharing_is_sound(self, exchange, a, b, c)
-  }
+  prove every a: Person, b: Person, c: Person { @will_be_sound(exchange, a, b, c) }
 
   @minds = @minds_after(exchange)
 }
@@ -124,9 +122,4 @@ spec fn Knowledge.will_be_sound(self, exchange: Exchange, a: Person, b: Person, 
       and @will_know(exchange, a, b, b)
       and @will_know(exchange, a, c, c)
   }
-}
-
-proof fn sharing_is_sound(before: Knowledge, exchange: Exchange, a: Person, b: Person, c: Person) {
-  require every person in exchange.named { before.knows(person) }
-  claim before.will_be_sound(exchange, a, b, c)
 }
