@@ -14,7 +14,7 @@
   --gold: #f2c14e;
 }
 
-body, .page { background: var(--night) }
+:root, body, .page { background: var(--night) }
 
 .sheet { padding: 0.8rem 1rem 1rem; border-radius: 1rem; background: var(--paper) }
 
