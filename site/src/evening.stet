@@ -3,7 +3,7 @@ import ./endings { Announcement, Ending, judge }
 import ./family { Course, Person }
 import ./gatherings { Gathering }
 import ./knowledge { Exchange, Knowledge }
-import ./moves { Card, Move, Refusal, objection }
+import ./moves { Card, Move, Refusal, is_possible, objection }
 import ./party { Party }
 
 // A move that has been made. `newcomers` first heard the secret by it.
@@ -45,8 +45,20 @@ pub fn Evening.refusal(self, card: Card, people: [Person]) -> Refusal? {
   objection(@party, card, people)
 }
 
+spec fn Evening.allows(self, move: Move) -> Bool {
+  has_card = match move {
+    :whisper(_, _) => @hand.has(:whisper)
+    :glance(_, _) => @hand.has(:glance)
+    :remark(_) => @hand.has(:remark)
+    :toast(_) | :wait => true
+  }
+
+  not @is_over and has_card and is_possible(@party, move)
+}
+
 pub fn Evening.play(edit self, move: Move) {
   claim if old @is_over { fails }
+  claim succeeds == (old self).allows(move)
   claim if fails { identical(self, old self) }
 
   // Nobody learns anything unless they had a part in the move, were in the room where it was made,

@@ -57,8 +57,40 @@ pub type Refusal =
   | alone(Person)
   | out_of_reach(Person)
 
+// Whoever acts has to be a guest who knows, and has to have another guest within reach.
+pub spec fn is_possible(party: Party, move: Move) -> Bool {
+  match move {
+    :whisper(actor, other) =>
+      can_act(party, actor) and other != actor and party.is_with(other, actor)
+    :glance(actor, other) => can_act(party, actor)
+      and other != actor
+      and party.guests.has(other)
+      and (party.is_with(other, actor)
+        or party.course.room_of(actor) == :parlor
+        or party.course.room_of(other) == :parlor)
+    :remark(actor) | :toast(actor) => can_act(party, actor)
+      and (any other in party.guests { other != actor and party.is_with(other, actor) })
+    :wait => true
+  }
+}
+
+spec fn can_act(party: Party, actor: Person) -> Bool {
+  party.guests.has(actor) and party.known.knows(actor)
+}
+
 // Why these people can't play this card. `people` may be just the first of a pair.
 pub fn objection(party: Party, card: Card, people: [Person]) -> Refusal? {
+  // The reason that the player is given is a true one.
+  claim match result {
+    some(:not_invited(person)) => people.has(person) and not party.guests.has(person)
+    some(:in_the_dark(person)) => people.first() == person and not party.known.knows(person)
+    some(:alone(person)) => people.first() == person and party.company_of(person).is_empty()
+    some(:out_of_reach(person)) =>
+      people.get(1) == person and not party.company_of(people[0]).has(person)
+    some(:too_late | :none_left) => false
+    none => true
+  }
+
   actor = try people.first()
   if not party.guests.has(actor) { return :not_invited(actor) }
   if not party.known.knows(actor) { return :in_the_dark(actor) }
