@@ -77,6 +77,7 @@ pub fn Evening.play(edit self, move: Move) {
 }
 
 fn act_out(edit party: Party, move: Move) -> Beat {
+  proved require is_possible(party, move)
   claim every p: Person {
     could_notice(old party, move, p) or party.known.agrees_with(old party.known, p)
   }

@@ -55,10 +55,32 @@ pub fn Party.in_the_dark(self) -> List<Person> {
 
 // Anyone else in the room who already knows can tell what the whisper is about.
 pub fn Party.whisper(edit self, speaker: Person, listener: Person) -> Exchange {
+  proved require @known.knows(speaker)
   spec before = old self
   claim @is_seated_like(before)
+  claim every a: Person, b: Person, c: Person {
+    @known.knows_that(a, b, c)
+      == (before.known.knows_that(a, b, c) or before.whisper_teaches(speaker, listener, a, b, c))
+  }
+
   claim @known.knows_that(speaker, listener, speaker)
   claim @known.knows_that(listener, speaker, listener)
+
+  // Only the pair gain an ally, and only the listener can be hearing it for the first time.
+  claim every a: Person, ally: Person {
+    if @has_new_ally(before, a, ally) {
+      (a, ally) == (speaker, listener) or (a, ally) == (listener, speaker)
+    }
+  }
+
+  claim every p: Person { p == listener or @known.knows(p) == before.known.knows(p) }
+
+  // A witness sees each of the pair take it in.
+  claim every p: Person {
+    if before.is_with(p, speaker) and before.known.knows(p) {
+      @known.knows_that(p, speaker, listener) and @known.knows_that(p, listener, speaker)
+    }
+  }
 
   // Unless the speaker is a gossip, nobody finds out about anyone but the pair.
   claim every a: Person, b: Person {
@@ -87,19 +109,53 @@ pub fn Party.whisper(edit self, speaker: Person, listener: Person) -> Exchange {
     ),
   }
 
+  // Comparing the exchange with the rule, before it's shared, makes the proof much shorter.
+  prove every a: Person, b: Person, c: Person {
+    @known.will_know(exchange, a, b, c)
+      == (@known.knows_that(a, b, c) or @whisper_teaches(speaker, listener, a, b, c))
+  }
+
   @known.share(exchange)
   exchange
+}
+
+// Whether a whisper teaches a that b knows that c knows.
+pub spec fn Party.whisper_teaches(
+  self,
+  speaker: Person,
+  listener: Person,
+  a: Person,
+  b: Person,
+  c: Person,
+) -> Bool {
+  pair = [speaker, listener]
+  if pair.has(c) {
+    is_witness = @is_with(a, speaker) and @known.knows(a)
+    (pair.has(a) or is_witness) and (pair.has(b) or b == a)
+  } else {
+    is_named = speaker == :felix and @guests.has(c) and @known.knows_about(speaker, c)
+    is_named and pair.has(a) and (pair.has(b) or b == c)
+  }
 }
 
 // A glance means nothing to someone who doesn't know. The sender only counts on its being
 // understood if they already know that the other person knows.
 pub fn Party.glance(edit self, sender: Person, receiver: Person) -> Exchange {
+  proved require @known.knows(sender)
   spec before = old self
   claim @is_seated_like(before)
+  claim every a: Person, b: Person, c: Person {
+    @known.knows_that(a, b, c)
+      == (before.known.knows_that(a, b, c) or before.glance_teaches(sender, receiver, a, b, c))
+  }
+
   claim if before.known.knows(receiver) { @known.knows_about(receiver, sender) }
   claim if before.known.knows_about(sender, receiver) {
     @known.knows_that(sender, receiver, sender) and @known.knows_that(receiver, sender, receiver)
   }
+
+  // A sender who wasn't sure of the receiver can't tell whether it was understood.
+  claim before.known.knows_about(sender, receiver) or @known.agrees_with(before.known, sender)
 
   // It has no witnesses, and it never gives the secret away.
   claim every p: Person {
@@ -118,10 +174,33 @@ pub fn Party.glance(edit self, sender: Person, receiver: Person) -> Exchange {
   exchange
 }
 
+// Whether a glance teaches a that b knows that c knows.
+pub spec fn Party.glance_teaches(
+  self,
+  sender: Person,
+  receiver: Person,
+  a: Person,
+  b: Person,
+  c: Person,
+) -> Bool {
+  pair = [sender, receiver]
+  if @known.knows_about(sender, receiver) {
+    pair.has(a) and pair.has(b) and pair.has(c)
+  } else {
+    @known.knows(receiver) and a == receiver and pair.has(b) and c == sender
+  }
+}
+
 // Everyone in the room overhears a remark, and each of them can't tell whether anyone else did.
 pub fn Party.remark(edit self, speaker: Person) -> Exchange {
+  proved require @known.knows(speaker)
   spec before = old self
   claim @is_seated_like(before)
+  claim every a: Person, b: Person, c: Person {
+    @known.knows_that(a, b, c)
+      == (before.known.knows_that(a, b, c) or before.remark_teaches(speaker, a, b, c))
+  }
+
   claim every p: Person {
     if before.is_with(p, speaker) { @known.knows_about(p, speaker) }
   }
@@ -130,14 +209,27 @@ pub fn Party.remark(edit self, speaker: Person) -> Exchange {
     p == speaker or before.is_with(p, speaker) or @known.agrees_with(before.known, p)
   }
 
-  // Nobody finds out who overheard it.
-  claim every a: Person, b: Person {
-    b == a or b == speaker or @known.knows_about(a, b) == before.known.knows_about(a, b)
+  // Nobody finds out who overheard it, at any level: neither what another listener now knows, nor
+  // that anyone knows of one.
+  claim every a: Person, listener: Person, other: Person {
+    if listener != a and listener != speaker {
+      @known.knows_that(a, listener, other) == before.known.knows_that(a, listener, other)
+        and @known.knows_that(a, other, listener) == before.known.knows_that(a, other, listener)
+    }
   }
+
+  // It teaches the speaker nothing, and hands nobody an ally.
+  claim @known.agrees_with(before.known, speaker)
+  claim every a: Person, ally: Person { not @has_new_ally(before, a, ally) }
 
   exchange = Exchange { circle: [speaker], witnesses: @company_of(speaker) }
   @known.share(exchange)
   exchange
+}
+
+// Whether a remark teaches a that b knows that c knows.
+pub spec fn Party.remark_teaches(self, speaker: Person, a: Person, b: Person, c: Person) -> Bool {
+  @is_with(a, speaker) and (b == a or b == speaker) and (c == b or c == speaker)
 }
 
 // A public announcement informs exactly the people in the room.
@@ -156,4 +248,10 @@ pub fn Party.announce(edit self, room: Room) {
 
 pub spec fn Party.is_seated_like(self, other: Party) -> Bool {
   identical(@guests, other.guests) and identical(@course, other.course)
+}
+
+spec fn Party.has_new_ally(self, before: Party, person: Person, ally: Person) -> Bool {
+  ally != person
+    and @known.knows_that(person, ally, person)
+    and not before.known.knows_that(person, ally, person)
 }
