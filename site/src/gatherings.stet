@@ -15,6 +15,9 @@ pub data Gathering {
   // The player makes one move in each.
   courses: Courses,
 }
+  // A guest who was listed twice would count as two allies, and as two tons of elephant.
+  where guests.all(guest => guests.count(other => other == guest) == 1),
+    not insiders.is_empty() and insiders.all(insider => guests.has(insider))
 
 pub const all: List<Gathering> = [
   Gathering {

@@ -60,7 +60,7 @@ pub fn Outlook.is_ready(self) -> Bool {
 }
 
 // Each relative's rule, as the page words it.
-spec fn Outlook.has_the_nerve(self) -> Bool {
+pub spec fn Outlook.has_the_nerve(self) -> Bool {
   match @person {
     :walter => @company.count(ally => ally != :walter and @mind.knows_that(ally, :walter))
       >= (if @company.size < 4 { 1 } else { 2 })

@@ -25,10 +25,22 @@ pub fn Party.company_of(self, person: Person) -> List<Person> {
 }
 
 pub fn Party.outlook_of(self, person: Person) -> Outlook {
+  // A relative goes by their own thoughts, and by just the other guests in their room.
+  claim result.person == person
+  claim every b: Person, c: Person {
+    result.mind.knows_that(b, c) == @known.knows_that(person, b, c)
+  }
+
+  claim result.company
+    == @guests.filter(p => p != person and @course.room_of(p) == @course.room_of(person))
+
   Outlook { person, mind: @known.mind_of(person), company: @company_of(person) }
 }
 
 pub fn Party.is_ready(self, person: Person) -> Bool {
+  spec has_company = any other in @guests { other != person and @is_with(other, person) }
+  claim result == (@known.knows(person) and has_company and @outlook_of(person).has_the_nerve())
+
   // Nobody acts until they know that somebody else knows it too.
   claim if result {
     any other: Person { other != person and @known.knows_about(person, other) }
