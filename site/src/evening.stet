@@ -16,7 +16,20 @@ pub type Evening {
   pub readonly beats: List<Beat> = [],
   pub readonly announcement: Announcement? = none,
   pub readonly is_over: Bool = false,
+  // What was known on arrival and after each move, leaving out what an announcement taught.
+  history: ProofOnly<List<Knowledge>>,
 }
+  claim @history.size == @beats.size + 1
+  claim if @announcement is none { identical(@party.known, @in_private()) }
+  // An announcement informs exactly the people in the room, and only about each other.
+  claim every a: Person, b: Person, c: Person {
+    @party.known.knows_that(a, b, c) == (@in_private().knows_that(a, b, c) or @all_heard(a, b, c))
+  }
+  // Whoever spoke was ready beforehand, in the company that they had.
+  claim if @announcement is some(made) {
+    @party.guests.has(made.speaker)
+      and Party { ..@party, known: @in_private() }.is_ready(made.speaker)
+  }
   claim @is_over or @announcement is none
   // Everyone who heard the announcement knows that they all know that they all know.
   claim every a: Person, b: Person, c: Person {
@@ -27,15 +40,19 @@ pub type Evening {
   claim if @announcement is some(made) {
     every guest in @party.guests { made.absent.has(guest) or @heard_announcement(guest) }
   }
+  // Nobody forgets anything.
+  claim every method { @party.known.includes(old @party.known) }
 
 pub fn Evening.new(gathering: Gathering) -> Evening {
   var known = Knowledge()
   for insider in gathering.insiders { known.share(Exchange { circle: [insider] }) }
 
+  spec on_arrival = known
   Evening {
     party: Party { guests: gathering.guests, course: gathering.courses[0], known },
     hand: gathering.hand,
     courses_to_come: gathering.courses[1..],
+    history: proof_only([on_arrival]),
   }
 }
 
@@ -61,6 +78,19 @@ pub fn Evening.play(edit self, move: Move) {
   claim succeeds == (old self).allows(move)
   claim if fails { identical(self, old self) }
 
+  // The move teaches just what its rule says. Only an announcement can add to that.
+  claim if succeeds {
+    every a: Person, b: Person, c: Person {
+      @in_private().knows_that(a, b, c)
+        == (old @party.known.knows_that(a, b, c) or teaches(old @party, move, a, b, c))
+    }
+  }
+
+  // Nobody but Pip and Vivian speaks without being asked.
+  claim if succeeds and @announcement is some(made) {
+    made.speaker is :pip | :vivian or move == :toast(made.speaker)
+  }
+
   // Nobody learns anything unless they had a part in the move, were in the room where it was made,
   // or heard the announcement that it led to.
   claim every p: Person {
@@ -70,14 +100,36 @@ pub fn Evening.play(edit self, move: Move) {
   }
 
   if @refusal(move.card(), move.people()) is some(refusal) { fail refusal }
-  if @hand.find(move.card()) is some(at) { _ = @hand.remove(at) }
-  @beats.push(act_out(edit @party, move))
+  @make(move)
   @let_someone_speak(if move is :toast(asked) { asked } else { none })
   if not @is_over { @serve_next_course() }
 }
 
+fn Evening.make(edit self, move: Move) {
+  proved require @allows(move)
+  claim not @is_over and @party.is_seated_like(old @party)
+  claim every a: Person, b: Person, c: Person {
+    @in_private().knows_that(a, b, c)
+      == (old @party.known.knows_that(a, b, c) or teaches(old @party, move, a, b, c))
+  }
+
+  claim every p: Person {
+    could_notice(old @party, move, p) or @party.known.agrees_with(old @party.known, p)
+  }
+
+  if @hand.find(move.card()) is some(at) { _ = @hand.remove(at) }
+  @beats.push(act_out(edit @party, move))
+  @history = proof_only(@history + [@party.known])
+}
+
 fn act_out(edit party: Party, move: Move) -> Beat {
   proved require is_possible(party, move)
+  claim party.is_seated_like(old party)
+  claim every a: Person, b: Person, c: Person {
+    party.known.knows_that(a, b, c)
+      == (old party.known.knows_that(a, b, c) or teaches(old party, move, a, b, c))
+  }
+
   claim every p: Person {
     could_notice(old party, move, p) or party.known.agrees_with(old party.known, p)
   }
@@ -95,6 +147,8 @@ fn act_out(edit party: Party, move: Move) -> Beat {
 
 fn Evening.serve_next_course(edit self) {
   require not @is_over
+  claim identical(@history, old @history) and identical(@beats, old @beats)
+  claim if @announcement is some(made) { made.speaker.is_impulsive }
   claim every p: Person {
     @heard_announcement(p) or @party.known.agrees_with(old @party.known, p)
   }
@@ -113,13 +167,17 @@ fn Evening.serve_next_course(edit self) {
 fn Evening.let_someone_speak(edit self, asked: Person?) {
   require not @is_over
   claim @is_over or identical(self, old self)
+  claim identical(@history, old @history) and identical(@beats, old @beats)
 
   // The news comes out just when a guest is ready, and has been asked or doesn't wait to be.
   claim @is_over == (any guest in old @party.guests {
     (guest.is_impulsive or guest == asked) and (old @party).is_ready(guest)
   })
 
-  claim if @announcement is some(made) { (old @party).is_ready(made.speaker) }
+  claim if @announcement is some(made) {
+    (made.speaker.is_impulsive or made.speaker == asked) and (old @party).is_ready(made.speaker)
+  }
+
   claim every p: Person {
     @heard_announcement(p) or @party.known.agrees_with(old @party.known, p)
   }
@@ -127,14 +185,40 @@ fn Evening.let_someone_speak(edit self, asked: Person?) {
   speaker = @party.guests.first_where(
     guest => (guest.is_impulsive or guest == asked) and @party.is_ready(guest)
   ) else return
-  @is_over = true
-  @announcement = Announcement {
-    speaker,
-    absent: @party.guests.filter(guest => not @party.is_with(guest, speaker)),
-    unprepared: @party.in_the_dark().filter(guest => @party.is_with(guest, speaker)),
+  prove every a: Person, b: Person, c: Person {
+    @party.known.knows_that(a, b, c) == @in_private().knows_that(a, b, c)
   }
 
-  @party.announce(@party.course.room_of(speaker))
+  @is_over = true
+  @announcement = speak_up(edit @party, speaker)
+  prove every a: Person, b: Person, c: Person {
+    @party.known.knows_that(a, b, c)
+      == (@history[@beats.size].knows_that(a, b, c)
+        or (@party.is_with(a, speaker)
+          and @party.is_with(b, speaker)
+          and @party.is_with(c, speaker)))
+  }
+
+  prove every p: Person { @heard_announcement(p) == @party.is_with(p, speaker) }
+}
+
+fn speak_up(edit party: Party, speaker: Person) -> Announcement {
+  spec before = old party
+  claim party.is_seated_like(before) and result.speaker == speaker
+  claim every a: Person, b: Person, c: Person {
+    party.known.knows_that(a, b, c)
+      == (before.known.knows_that(a, b, c)
+        or (party.is_with(a, speaker) and party.is_with(b, speaker) and party.is_with(c, speaker)))
+  }
+
+  announcement = Announcement {
+    speaker,
+    absent: party.guests.filter(guest => not party.is_with(guest, speaker)),
+    unprepared: party.in_the_dark().filter(guest => party.is_with(guest, speaker)),
+  }
+
+  party.announce(party.course.room_of(speaker))
+  announcement
 }
 
 // The proud relatives who heard last. A tie for last place counts.
@@ -185,4 +269,21 @@ pub spec fn could_notice(party: Party, move: Move, p: Person) -> Bool {
     :remark(a) => p == a or party.is_with(p, a)
     :toast(_) | :wait => false
   }
+}
+
+// Whether a move teaches a that b knows that c knows.
+spec fn teaches(party: Party, move: Move, a: Person, b: Person, c: Person) -> Bool {
+  match move {
+    :whisper(speaker, listener) => party.whisper_teaches(speaker, listener, a, b, c)
+    :glance(sender, receiver) => party.glance_teaches(sender, receiver, a, b, c)
+    :remark(speaker) => party.remark_teaches(speaker, a, b, c)
+    :toast(_) | :wait => false
+  }
+}
+
+// What's known now, or if there has been an announcement, what was known just before it.
+spec fn Evening.in_private(self) -> Knowledge { @history[@beats.size] }
+
+spec fn Evening.all_heard(self, a: Person, b: Person, c: Person) -> Bool {
+  @heard_announcement(a) and @heard_announcement(b) and @heard_announcement(c)
 }

@@ -96,7 +96,8 @@ pub fn is_chosen(person: Person) -> Bool { @draft is some(draft) and draft.peopl
 fn play(move: Move) {
   tidy_up()
   course = @evening.party.course
-  @history.change(edit @evening, it => it.play(move)) catch _ { panic("the move was checked") }
+  @history.record(@evening)
+  @evening.play(move) catch _ { panic("the move was checked") }
   if @evening.ending() is some(ending) { remember(Result { gathering: @gathering.title, ending }) }
   was_toasted = move is :toast(asked) and @evening.announcement?.speaker == asked
   if move != :wait and not was_toasted { linger(course) }

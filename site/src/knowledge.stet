@@ -109,6 +109,12 @@ pub spec fn Knowledge.agrees_with(self, other: Knowledge, a: Person) -> Bool {
   every b: Person, c: Person { @knows_that(a, b, c) == other.knows_that(a, b, c) }
 }
 
+pub spec fn Knowledge.includes(self, other: Knowledge) -> Bool {
+  every a: Person, b: Person, c: Person {
+    if other.knows_that(a, b, c) { @knows_that(a, b, c) }
+  }
+}
+
 pub spec fn Knowledge.will_know(self, exchange: Exchange, a: Person, b: Person, c: Person) -> Bool {
   @knows_that(a, b, c) or (exchange.involves(a) and exchange.shows(a, b, c))
 }
