@@ -86,6 +86,21 @@ pub fn Evening.play(edit self, move: Move) {
     }
   }
 
+  // There's a chance to speak right after the move. If nobody takes it, the next course begins and
+  // brings another, or else everyone goes home.
+  claim if succeeds {
+    after_move = Party { ..old @party, known: @in_private() }
+    if would_speak(after_move, move.asked()) {
+      @announcement is not none and identical(@party.course, old @party.course)
+    } else {
+      @has_moved_on_from(old @courses_to_come)
+    }
+  }
+
+  // A move uses up its card, if it has one, and the guests stay the same.
+  claim identical(@party.guests, old @party.guests)
+  claim if succeeds { @has_spent(old @hand, move.card()) }
+
   // Nobody but Pip and Vivian speaks without being asked.
   claim if succeeds and @announcement is some(made) {
     made.speaker is :pip | :vivian or move == :toast(made.speaker)
@@ -101,13 +116,14 @@ pub fn Evening.play(edit self, move: Move) {
 
   if @refusal(move.card(), move.people()) is some(refusal) { fail refusal }
   @make(move)
-  @let_someone_speak(if move is :toast(asked) { asked } else { none })
+  @let_someone_speak(move.asked())
   if not @is_over { @serve_next_course() }
 }
 
 fn Evening.make(edit self, move: Move) {
   proved require @allows(move)
   claim not @is_over and @party.is_seated_like(old @party)
+  claim identical(@courses_to_come, old @courses_to_come) and @has_spent(old @hand, move.card())
   claim every a: Person, b: Person, c: Person {
     @in_private().knows_that(a, b, c)
       == (old @party.known.knows_that(a, b, c) or teaches(old @party, move, a, b, c))
@@ -147,8 +163,7 @@ fn act_out(edit party: Party, move: Move) -> Beat {
 
 fn Evening.serve_next_course(edit self) {
   require not @is_over
-  claim identical(@history, old @history) and identical(@beats, old @beats)
-  claim if @announcement is some(made) { made.speaker.is_impulsive }
+  claim @has_same_past(old self) and @has_moved_on_from(old @courses_to_come)
   claim every p: Person {
     @heard_announcement(p) or @party.known.agrees_with(old @party.known, p)
   }
@@ -167,13 +182,12 @@ fn Evening.serve_next_course(edit self) {
 fn Evening.let_someone_speak(edit self, asked: Person?) {
   require not @is_over
   claim @is_over or identical(self, old self)
-  claim identical(@history, old @history) and identical(@beats, old @beats)
+  claim @has_same_past(old self) and @party.is_seated_like(old @party)
+  claim identical(@courses_to_come, old @courses_to_come)
 
   // The news comes out just when a guest is ready, and has been asked or doesn't wait to be.
-  claim @is_over == (any guest in old @party.guests {
-    (guest.is_impulsive or guest == asked) and (old @party).is_ready(guest)
-  })
-
+  claim @is_over == would_speak(old @party, asked)
+  claim @is_over == (@announcement is not none)
   claim if @announcement is some(made) {
     (made.speaker.is_impulsive or made.speaker == asked) and (old @party).is_ready(made.speaker)
   }
@@ -286,4 +300,35 @@ spec fn Evening.in_private(self) -> Knowledge { @history[@beats.size] }
 
 spec fn Evening.all_heard(self, a: Person, b: Person, c: Person) -> Bool {
   @heard_announcement(a) and @heard_announcement(b) and @heard_announcement(c)
+}
+
+spec fn would_speak(party: Party, asked: Person?) -> Bool {
+  any guest in party.guests {
+    (guest is :pip | :vivian or guest == asked) and party.is_ready(guest)
+  }
+}
+
+spec fn Evening.has_moved_on_from(self, courses: [Course]) -> Bool {
+  next = courses.first() else return @is_over and @announcement is none
+  is_blurted = would_speak(Party { ..@party, known: @in_private() }, none)
+  identical(@party.course, next)
+    and identical(@courses_to_come[..], courses[1..])
+    and @is_over == is_blurted
+    and (if is_blurted {
+      @announcement is some(made) and made.speaker is :pip | :vivian
+    })
+}
+
+spec fn Evening.has_spent(self, hand: [Card], spent: Card) -> Bool {
+  every card: Card {
+    held = hand.count(it => it == card)
+    @hand.count(it => it == card) == if card == spent and held > 0 { held - 1 } else { held }
+  }
+}
+
+spec fn Evening.has_same_past(self, other: Evening) -> Bool {
+  identical(@party.guests, other.party.guests)
+    and identical(@hand, other.hand)
+    and identical(@beats, other.beats)
+    and identical(@history, other.history)
 }

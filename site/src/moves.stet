@@ -34,6 +34,13 @@ pub fn Move.people(self) -> List<Person> {
   }
 }
 
+// Whoever this move asks to speak.
+pub fn Move.asked(self) -> Person? {
+  claim every person: Person { (result == person) == (self == :toast(person)) }
+
+  if self is :toast(asked) { asked } else { none }
+}
+
 // This is none unless the card has just the people that it needs.
 pub fn Card.move_with(self, people: [Person]) -> Move? {
   match (self, people) {
