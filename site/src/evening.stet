@@ -37,8 +37,27 @@ pub type Evening {
       @party.known.knows_that(a, b, c)
     }
   }
+  // The absent are just the guests who missed it, and the unprepared just those to whom it was
+  // news.
   claim if @announcement is some(made) {
-    every guest in @party.guests { made.absent.has(guest) or @heard_announcement(guest) }
+    every p: Person {
+      made.absent.has(p) == (@party.guests.has(p) and not @heard_announcement(p))
+        and made.unprepared.has(p) == (@heard_announcement(p) and not @in_private().knows(p))
+    }
+  }
+  // A move's newcomers are just the guests who first heard the secret by it.
+  claim every turn in 0..@beats.size {
+    every p: Person {
+      @beats[turn].newcomers.has(p)
+        == (@party.guests.has(p) and not @history[turn].knows(p) and @history[turn + 1].knows(p))
+    }
+  }
+  claim every later in 0..@history.size {
+    every earlier in 0..later {
+      every p: Person {
+        if @history[earlier].knows(p) { @history[later].knows(p) }
+      }
+    }
   }
   // Nobody forgets anything.
   claim every method { @party.known.includes(old @party.known) }
@@ -140,7 +159,12 @@ fn Evening.make(edit self, move: Move) {
 
 fn act_out(edit party: Party, move: Move) -> Beat {
   proved require is_possible(party, move)
-  claim party.is_seated_like(old party)
+  claim party.is_seated_like(old party) and result.move == move
+  claim every p: Person {
+    result.newcomers.has(p)
+      == (party.guests.has(p) and not old party.known.knows(p) and party.known.knows(p))
+  }
+
   claim every a: Person, b: Person, c: Person {
     party.known.knows_that(a, b, c)
       == (old party.known.knows_that(a, b, c) or teaches(old party, move, a, b, c))
@@ -225,6 +249,11 @@ fn speak_up(edit party: Party, speaker: Person) -> Announcement {
         or (party.is_with(a, speaker) and party.is_with(b, speaker) and party.is_with(c, speaker)))
   }
 
+  claim every p: Person {
+    result.absent.has(p) == (party.guests.has(p) and not party.is_with(p, speaker))
+      and result.unprepared.has(p) == (party.is_with(p, speaker) and not before.known.knows(p))
+  }
+
   announcement = Announcement {
     speaker,
     absent: party.guests.filter(guest => not party.is_with(guest, speaker)),
@@ -237,17 +266,83 @@ fn speak_up(edit party: Party, speaker: Person) -> Announcement {
 
 // The proud relatives who heard last. A tie for last place counts.
 pub fn Evening.slighted(self) -> List<Person> {
+  claim every p: Person { result.has(p) == (p is :gran | :vivian and @heard_last(p)) }
+
+  proof no_move_was_last(self)
+  prove every p: Person {
+    @party.known.knows(p) == (@in_private().knows(p) or @heard_announcement(p))
+  }
+
+  prove @party.in_the_dark().is_empty() == @all_know(@party.known)
   if not @party.in_the_dark().is_empty() { return [] }
   var last_to_hear = List<Person>()
-  for beat in @beats {
-    if not beat.newcomers.is_empty() { last_to_hear = beat.newcomers }
+  spec var quiet_since = 0
+  for turn, beat in @beats {
+    invariant 0 <= quiet_since <= turn and (quiet_since == 0) == last_to_hear.is_empty()
+    invariant quiet_since == 0 or identical(last_to_hear, @beats[quiet_since - 1].newcomers)
+    invariant every guest in @party.guests {
+      @history[turn].knows(guest) == @history[quiet_since].knows(guest)
+    }
+
+    if not beat.newcomers.is_empty() {
+      last_to_hear = beat.newcomers
+      spec quiet_since = turn + 1
+    }
+  }
+
+  prove every p: Person {
+    if @all_know(@in_private()) { last_to_hear.has(p) == @heard_last(p) }
+  } by {
+    if quiet_since > 0 { one_move_is_last(self, quiet_since - 1, last_to_hear[0], p) }
+  }
+
+  prove if @announcement is some(made) and not made.unprepared.is_empty() {
+    made.unprepared.has(made.unprepared[0]) and not @all_know(@in_private())
   }
 
   if @announcement is some(made) and not made.unprepared.is_empty() {
     last_to_hear = made.unprepared
   }
 
+  prove every p: Person { last_to_hear.has(p) == @heard_last(p) } by {
+    cases @all_know(@in_private())
+  }
+
   last_to_hear.filter(guest => guest.is_proud)
+}
+
+// A guest heard last if they were in the dark until a move, or the announcement, left nobody so.
+spec fn Evening.heard_last(self, person: Person) -> Bool {
+  by_a_move = any turn in 0..@beats.size {
+    not @history[turn].knows(person) and @all_know(@history[turn + 1])
+  }
+
+  by_the_announcement = not @in_private().knows(person) and @all_know(@party.known)
+  @party.guests.has(person) and (by_a_move or by_the_announcement)
+}
+
+spec fn Evening.all_know(self, known: Knowledge) -> Bool {
+  every guest in @party.guests { known.knows(guest) }
+}
+
+// If the moves left a guest in the dark, only the announcement can have told the last one.
+proof fn no_move_was_last(evening: Evening) {
+  claim every p: Person {
+    if not evening.all_know(evening.in_private()) {
+      evening.heard_last(p)
+        == (evening.party.guests.has(p)
+          and not evening.in_private().knows(p)
+          and evening.all_know(evening.party.known))
+    }
+  }
+}
+
+// If one move told some guest and left none in the dark, then no other move did.
+proof fn one_move_is_last(evening: Evening, turn: Int, newcomer: Person, p: Person) {
+  require 0 <= turn < evening.beats.size and evening.party.guests.has(newcomer)
+  require not evening.history[turn].knows(newcomer) and evening.all_know(evening.history[turn + 1])
+  claim evening.heard_last(p)
+    == (evening.party.guests.has(p) and not evening.history[turn].knows(p))
 }
 
 pub fn Evening.ending(self) -> Ending? {
