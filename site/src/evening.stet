@@ -63,8 +63,23 @@ pub type Evening {
   claim every method { @party.known.includes(old @party.known) }
 
 pub fn Evening.new(gathering: Gathering) -> Evening {
+  // The insiders arrive knowing the secret, and nobody knows anything about anybody else.
+  claim every a: Person, b: Person, c: Person {
+    result.party.known.knows_that(a, b, c) == (gathering.insiders.has(a) and b == a and c == a)
+  }
+
+  claim not result.is_over and result.beats.is_empty()
+  claim result.party.guests == gathering.guests and result.hand == gathering.hand
+  claim [result.party.course] + result.courses_to_come == gathering.courses
+
   var known = Knowledge()
-  for insider in gathering.insiders { known.share(Exchange { circle: [insider] }) }
+  for arrived, insider in gathering.insiders {
+    invariant every a: Person, b: Person, c: Person {
+      known.knows_that(a, b, c) == (gathering.insiders[..arrived].has(a) and b == a and c == a)
+    }
+
+    known.share(Exchange { circle: [insider] })
+  }
 
   spec on_arrival = known
   Evening {
@@ -346,6 +361,22 @@ proof fn one_move_is_last(evening: Evening, turn: Int, newcomer: Person, p: Pers
 }
 
 pub fn Evening.ending(self) -> Ending? {
+  claim (result is not none) == @is_over
+  claim if result is some(ending) { @deserves(ending) }
+
+  // The best ending is never given if the toast was news to anyone.
+  claim if result == :together { @all_know(@in_private()) }
+
+  // Nor is it given if there was a move before which a proud guest didn't know, and after which
+  // everybody did.
+  claim if result == :together {
+    every guest in @party.guests {
+      every turn in 0..@beats.size {
+        if guest.is_proud and @all_know(@history[turn + 1]) { @history[turn].knows(guest) }
+      }
+    }
+  }
+
   // The best ending is never given while any guest has a doubt about any other.
   claim if result == :together {
     every a in @party.guests {
@@ -353,8 +384,35 @@ pub fn Evening.ending(self) -> Ending? {
     }
   }
 
-  if @announcement is some(made) { return judge(made, @slighted()) }
+  if @announcement is some(made) {
+    slighted = @slighted()
+    prove made.absent.is_empty() or made.absent.has(made.absent[0])
+    prove made.unprepared.is_empty() or made.unprepared.has(made.unprepared[0])
+    prove slighted.is_empty() or slighted.has(slighted[0])
+    prove made.absent.is_empty() == (every guest in @party.guests { @heard_announcement(guest) })
+    prove if made.absent.is_empty() { made.unprepared.is_empty() == @all_know(@in_private()) }
+    prove slighted.is_empty() == not (@heard_last(:gran) or @heard_last(:vivian))
+    return judge(made, slighted)
+  }
+
   if @is_over { :unspoken } else { none }
+}
+
+// How each ending comes about. No evening deserves two.
+spec fn Evening.deserves(self, ending: Ending) -> Bool {
+  made = @announcement else return ending == :unspoken
+  is_toast = made.speaker is not :pip | :vivian
+  is_toast_to_all = is_toast and (every guest in @party.guests { @heard_announcement(guest) })
+  is_resented = @heard_last(:gran) or @heard_last(:vivian)
+  match ending {
+    :together => is_toast_to_all and not is_resented and @all_know(@in_private())
+    :bombshell => is_toast_to_all and not is_resented and not @all_know(@in_private())
+    :cold_shoulder => is_toast_to_all and is_resented
+    :left_out => is_toast and not is_toast_to_all
+    :blurted => made.speaker == :pip
+    :scene => made.speaker == :vivian
+    :unspoken => false
+  }
 }
 
 // An announcement ends the evening, so everyone is still where they were when it was made.
@@ -366,6 +424,10 @@ pub fn Evening.heard_announcement(self, person: Person) -> Bool {
 pub fn Evening.elephant_tons(self) -> Int {
   claim if @announcement is none {
     result == @party.guests.count(guest => @party.known.knows(guest))
+  }
+
+  claim if @announcement is some(made) {
+    result == @party.guests.count(guest => made.absent.has(guest) and @in_private().knows(guest))
   }
 
   @party.guests.count(guest => @party.known.knows(guest) and not @heard_announcement(guest))
