@@ -1,10 +1,13 @@
 // Plays generated games beside a plain model, which keeps each thought as a chain of names.
 // [a, b, c] says that a knows that b knows that c knows.
-import ./advice
+// The model works everything out for itself, and calls none of the rules that it checks.
+import random
+import ./endings { Announcement, Ending }
 import ./evening { Evening }
 import ./family { Course, Person }
-import ./gatherings
-import ./moves { Move }
+import ./gatherings { Gathering }
+import ./moves { Card, Move, Refusal }
+import ./candidates { every_move }
 
 type Chains = Set<List<Person>>
 
@@ -51,38 +54,227 @@ fn model_move(edit chains: Chains, move: Move, guests: [Person], course: Course)
   }
 }
 
-fn expect_same(game: Evening, chains: Chains) {
-  for a in Person.all {
-    for b in Person.all {
-      for c in Person.all {
-        expect game.party.known.knows_that(a, b, c) == chains.has(chain([a, b, c]))
-      }
-    }
+type Model {
+  gathering: Gathering,
+  chains: Chains,
+  // When each person first heard. Arrival is 0, move n is 2n, and an announcement after it 2n + 1.
+  heard_at: Map<Person, Int>,
+  moves: List<Move> = [],
+  course_index: Int = 0,
+  announcement: Announcement? = none,
+  ending: Ending? = none,
+}
+
+fn Model.new(gathering: Gathering) -> Model {
+  Model {
+    gathering,
+    chains: Set.of(gathering.insiders.map(insider => chain([insider]))),
+    heard_at: Map.of(gathering.insiders, insider => (insider, 0)),
   }
 }
 
-test "every thought matches the model's, after every move" (which: u8, choices: [u16; 6]) {
-  gathering = gatherings.all[Int(which) % gatherings.all.size]
-  var game = Evening(gathering)
-  var chains = Set<List<Person>>()
-  for insider in gathering.insiders { _ = chains.add([insider]) }
+fn Model.course(self) -> read Course { @gathering.courses[@course_index] }
 
-  for turn, choice in choices {
-    options = advice.legal_moves(game)
-    if options.is_empty() { break }
-    move = options[Int(choice) % options.size]
-    game.play(move)
-    model_move(edit chains, move, gathering.guests, gathering.courses[turn])
+fn Model.company(self, person: Person) -> List<Person> {
+  room_with(person, @gathering.guests, @course()).filter(other => other != person)
+}
 
-    var audience = List<Person>()
-    if game.announcement is some(made) {
-      audience = room_with(made.speaker, gathering.guests, game.party.course)
-    }
+fn Model.is_ready(self, person: Person) -> Bool {
+  company = @company(person)
+  if company.is_empty() { return false }
+  insiders = Person.all.filter(other => @chains.has([person, other]))
+  allies = Person.all.filter(other => @chains.has([person, other, person]))
+  match person {
+    :walter => company.count(other => allies.has(other)) > (if company.size > 3 { 1 } else { 0 })
+    :june => company.all(other => insiders.has(other))
+    :gran => company.all(other => @chains.has(chain([:gran, other, :walter])))
+    :felix => company.has(:gran) and allies.has(:gran)
+    :vivian => insiders.size > 1 and allies.is_empty()
+    :pip => insiders.size > 2
+  }
+}
 
-    see(edit chains, audience, audience)
-    expect_same(game, chains)
-    expect game.elephant_tons() == Person.all.count(p => chains.has([p]) and not audience.has(p))
+fn Model.refusal(self, move: Move) -> Refusal? {
+  if @ending is not none { return :too_late }
+  match move {
+    :whisper(_, _) if @has_run_out(:whisper, @moves.count(it => it is :whisper(_, _))) => :none_left
+    :glance(_, _) if @has_run_out(:glance, @moves.count(it => it is :glance(_, _))) => :none_left
+    :remark(_) if @has_run_out(:remark, @moves.count(it => it is :remark(_))) => :none_left
+    :whisper(actor, other) => @objection(actor, other, @company(actor))
+    :glance(actor, other) => @objection(actor, other, @in_sight_of(actor))
+    :remark(actor) | :toast(actor) => @objection(actor, none, @company(actor))
+    :wait => none
+  }
+}
+
+fn Model.has_run_out(self, card: Card, played: Int) -> Bool {
+  played == @gathering.hand.count(dealt => dealt == card)
+}
+
+fn Model.in_sight_of(self, person: Person) -> List<Person> {
+  Course { kitchen, porch, .. } = @course()
+  @gathering.guests.filter(
+    other => other != person
+      and not (kitchen.has(person) and porch.has(other))
+      and not (porch.has(person) and kitchen.has(other))
+  )
+}
+
+fn Model.objection(self, actor: Person, target: Person?, in_reach: [Person]) -> Refusal? {
+  if not @gathering.guests.has(actor) { return :not_invited(actor) }
+  if not @chains.has([actor]) { return :in_the_dark(actor) }
+  if in_reach.is_empty() { return :alone(actor) }
+  other = try target
+  if not @gathering.guests.has(other) { return :not_invited(other) }
+  if in_reach.has(other) { none } else { :out_of_reach(other) }
+}
+
+fn Model.play(edit self, move: Move) {
+  course = copy @course()
+  model_move(edit @chains, move, @gathering.guests, course)
+  @moves.push(move)
+  @note_who_has_heard(2 * @moves.size)
+  if move is :toast(asked) and @is_ready(asked) { return @announce(asked) }
+  if @blurter() is some(blurter) { return @announce(blurter) }
+  if @moves.size == @gathering.courses.size {
+    @ending = :unspoken
+    return
   }
 
-  expect game.ending() is not none
+  @course_index += 1
+  if @blurter() is some(blurter) { @announce(blurter) }
+}
+
+fn Model.blurter(self) -> Person? {
+  @gathering.guests.first_where(guest => guest is :pip | :vivian and @is_ready(guest))
+}
+
+fn Model.announce(edit self, speaker: Person) {
+  audience = room_with(speaker, @gathering.guests, @course())
+  absent = @gathering.guests.filter(guest => not audience.has(guest))
+  unprepared = audience.filter(guest => not @heard_at.has(guest))
+  see(edit @chains, audience, audience)
+  @note_who_has_heard(2 * @moves.size + 1)
+  @announcement = Announcement { speaker, absent, unprepared }
+  @ending = match speaker {
+    :vivian => :scene
+    :pip => :blurted
+    _ if absent.size > 0 => :left_out
+    _ if @slighted().size > 0 => :cold_shoulder
+    _ if unprepared.size > 0 => :bombshell
+    else => :together
+  }
+}
+
+fn Model.note_who_has_heard(edit self, now: Int) {
+  for person in Person.all {
+    if @chains.has([person]) and not @heard_at.has(person) { @heard_at[person] = now }
+  }
+}
+
+fn Model.slighted(self) -> List<Person> {
+  latest = @heard_at.values().max()
+  if @heard_at.size < @gathering.guests.size or latest == 0 { return [] }
+  @gathering.guests.filter(guest => guest is :gran | :vivian and @heard_at.get(guest) == latest)
+}
+
+fn Model.elephant_tons(self) -> Int {
+  quiet = @announcement?.absent else @gathering.guests
+  quiet.count(guest => @heard_at.has(guest))
+}
+
+fn expect_same(game: Evening, model: Model) {
+  for a in Person.all {
+    for b in Person.all {
+      for c in Person.all {
+        expect game.party.known.knows_that(a, b, c) == model.chains.has(chain([a, b, c]))
+      }
+    }
+  }
+
+  for guest in model.gathering.guests { expect game.party.is_ready(guest) == model.is_ready(guest) }
+  for move in every_move {
+    expect game.refusal(move.card(), move.people()) == model.refusal(move)
+  }
+
+  expect game.party.course == model.course()
+  expect game.beats.map(beat => beat.move) == model.moves
+  expect game.announcement == model.announcement
+  expect game.slighted() == model.slighted()
+  expect game.elephant_tons() == model.elephant_tons()
+  expect game.ending() == model.ending
+}
+
+// Plays at random to the end, comparing the two at each position, and returns the model.
+fn play_beside_model(gathering: Gathering, edit dice: random.Rng) -> Model {
+  var game = Evening(gathering), model = Model(gathering)
+  expect_same(game, model)
+  while model.ending is none {
+    options = every_move.filter(move => model.refusal(move) is none)
+    move = options[dice.below(options.size)]
+    game.play(move)
+    model.play(move)
+    expect_same(game, model)
+  }
+
+  model
+}
+
+// Any guests in any order, with any hand, and up to twice as many courses as a real gathering has.
+fn made_up_gathering(edit dice: random.Rng) -> Gathering {
+  var guests: List<Person> = Person.all
+  dice.shuffle(edit guests)
+  guests.truncate(1 + max(dice.below(6), dice.below(6)))
+  var insiders = copy guests
+  dice.shuffle(edit insiders)
+  insiders.truncate(1 + dice.below(guests.size))
+
+  var hand = List<Card>(), courses = List<Course>()
+  for (card, most) in [(Card.whisper, 3), (:glance, 9), (:remark, 2)] {
+    hand.grow_by(dice.below(most + 1), card)
+  }
+
+  for _ in 0..=dice.below(12) {
+    var course = Course { title: "" }
+    are_apart = dice.below(3) > 0
+    for guest in guests {
+      match dice.below(3) {
+        0 if are_apart => course.kitchen.push(guest)
+        1 if are_apart => course.porch.push(guest)
+        else => {}
+      }
+    }
+
+    courses.push(course)
+  }
+
+  Gathering { title: "", intro: "", guests, insiders, hand, courses }
+}
+
+test "each of the seven gatherings goes as the model says" (seed: u64) {
+  var dice = random.new(seed)
+  for gathering in gatherings.all { _ = play_beside_model(gathering, edit dice) }
+}
+
+test "a made-up gathering goes as the model says" (seed: u64) {
+  var dice = random.new(seed)
+  _ = play_beside_model(made_up_gathering(edit dice), edit dice)
+}
+
+// The rare turns of events have to come up, or agreeing with the model would say nothing of them.
+test "made-up gatherings reach every ending and speaker, and outbursts as a course begins" {
+  set_time_limit(120s)
+  var dice = random.new(1)
+  var endings = Set<Ending?>(), speakers = Set<Person>(), as_a_course_began = Set<Person>()
+  for _ in 0..2000 {
+    model = play_beside_model(made_up_gathering(edit dice), edit dice)
+    _ = endings.add(model.ending)
+    made = model.announcement else continue
+    _ = speakers.add(made.speaker)
+    if model.course_index == model.moves.size { _ = as_a_course_began.add(made.speaker) }
+  }
+
+  expect Ending.all.all(ending => endings.has(ending))
+  expect Person.all.all(person => speakers.has(person))
+  expect as_a_course_began == Set.of([Person.pip, :vivian])
 }
