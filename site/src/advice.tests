@@ -1,3 +1,6 @@
+import ./candidates { every_move }
+import ./endings { Ending }
+import ./family { Person }
 import ./gatherings
 
 test "following one hint after another wins every gathering" {
@@ -17,20 +20,40 @@ test "there's no plan once Gran is bound to hear last" {
   expect plan(game) is none
 }
 
+// The search takes it that the order in which people heard makes no difference, but this doesn't.
+data Situation { newcomers: List<List<Person>>, hand: List<Card>, known: Knowledge }
+
 // Tries every move with no shortcuts, and checks the search against that at each position.
-fn can_win(game: Evening) -> Bool {
-  var is_winnable = game.ending() == :together
-  for move in legal_moves(game) {
-    var next = copy game
-    next.play(move)
-    if can_win(next) { is_winnable = true }
+fn can_win(game: Evening, edit solved: Map<Situation, Bool>) -> Bool {
+  situation = Situation {
+    newcomers: game.beats.map(beat => beat.newcomers),
+    hand: game.hand,
+    known: game.party.known,
   }
 
-  expect (plan(game) is not none) == is_winnable
+  if not game.is_over and solved.get(situation) is some(answer) { return answer }
+  var is_winnable = game.ending() == :together
+  for move in every_move {
+    if game.refusal(move.card(), move.people()) is not none { continue }
+    var next = copy game
+    next.play(move)
+    if can_win(next, edit solved) { is_winnable = true }
+  }
+
+  advised = plan(game)
+  expect (advised is not none) == is_winnable
+  if advised is some(steps) { expect ending_after(game, steps) == :together }
+  if not game.is_over { solved[situation] = is_winnable }
   is_winnable
 }
 
-test "in the first two gatherings, the search gives up just where there's no way to win" {
+fn ending_after(take game: Evening, steps: [Move]) -> Ending? {
+  for step in steps { game.play(step) }
+  game.ending()
+}
+
+test "at every position of every gathering, the search finds a real way to win if there is one" {
   set_time_limit(120s)
-  expect can_win(Evening(gatherings.all[each(0, 1)]))
+  var solved = Map<Situation, Bool>()
+  expect can_win(Evening(gatherings.all[each(0..gatherings.all.size)]), edit solved)
 }
