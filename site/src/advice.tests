@@ -1,7 +1,8 @@
-import ./candidates { every_move }
+import random
 import ./endings { Ending }
 import ./family { Person }
 import ./gatherings
+import ./samples { every_move, made_up_gathering }
 
 test "following one hint after another wins every gathering" {
   set_time_limit(120s)
@@ -56,4 +57,10 @@ test "at every position of every gathering, the search finds a real way to win i
   set_time_limit(120s)
   var solved = Map<Situation, Bool>()
   expect can_win(Evening(gatherings.all[each(0..gatherings.all.size)]), edit solved)
+}
+
+test "the search's shortcuts are right in made-up gatherings too" (seed: u64) {
+  set_time_limit(120s)
+  var dice = random.new(seed), solved = Map<Situation, Bool>()
+  _ = can_win(Evening(made_up_gathering(edit dice, most_courses: 3)), edit solved)
 }

@@ -7,7 +7,7 @@ import ./evening { Evening }
 import ./family { Course, Person }
 import ./gatherings { Gathering }
 import ./moves { Card, Move, Refusal }
-import ./candidates { every_move }
+import ./samples { every_move, made_up_gathering }
 
 type Chains = Set<List<Person>>
 
@@ -218,37 +218,6 @@ fn play_beside_model(gathering: Gathering, edit dice: random.Rng) -> Model {
   }
 
   model
-}
-
-// Any guests in any order, with any hand, and up to twice as many courses as a real gathering has.
-fn made_up_gathering(edit dice: random.Rng) -> Gathering {
-  var guests: List<Person> = Person.all
-  dice.shuffle(edit guests)
-  guests.truncate(1 + max(dice.below(6), dice.below(6)))
-  var insiders = copy guests
-  dice.shuffle(edit insiders)
-  insiders.truncate(1 + dice.below(guests.size))
-
-  var hand = List<Card>(), courses = List<Course>()
-  for (card, most) in [(Card.whisper, 3), (:glance, 9), (:remark, 2)] {
-    hand.grow_by(dice.below(most + 1), card)
-  }
-
-  for _ in 0..=dice.below(12) {
-    var course = Course { title: "" }
-    are_apart = dice.below(3) > 0
-    for guest in guests {
-      match dice.below(3) {
-        0 if are_apart => course.kitchen.push(guest)
-        1 if are_apart => course.porch.push(guest)
-        else => {}
-      }
-    }
-
-    courses.push(course)
-  }
-
-  Gathering { title: "", intro: "", guests, insiders, hand, courses }
 }
 
 test "each of the seven gatherings goes as the model says" (seed: u64) {

@@ -1,0 +1,51 @@
+// Inputs that the tests of the rules and of the hints share.
+import random
+import ./family { Course, Person }
+import ./gatherings { Gathering }
+import ./moves { Card, Move }
+
+// Every move that can be written, allowed or not, for tests that mustn't rely on the hints' list.
+pub const every_move: List<Move> = list_moves()
+
+fn list_moves() -> List<Move> {
+  var listed: List<Move> = [:wait]
+  for actor in Person.all {
+    listed.extend([:remark(actor), :toast(actor)])
+    for other in Person.all {
+      listed.extend([:whisper(actor, other), :glance(actor, other)])
+    }
+  }
+
+  listed
+}
+
+// Any guests in any order, in any rooms. The longer ones leave time for rare things to happen.
+pub fn made_up_gathering(edit dice: random.Rng, most_courses: Int = 12) -> Gathering {
+  var guests: List<Person> = Person.all
+  dice.shuffle(edit guests)
+  guests.truncate(1 + max(dice.below(6), dice.below(6)))
+  var insiders = copy guests
+  dice.shuffle(edit insiders)
+  insiders.truncate(1 + dice.below(guests.size))
+
+  var hand = List<Card>(), courses = List<Course>()
+  for (card, most) in [(Card.whisper, 3), (:glance, 9), (:remark, 2)] {
+    hand.grow_by(dice.below(most + 1), card)
+  }
+
+  for _ in 0..=dice.below(most_courses) {
+    var course = Course { title: "" }
+    are_apart = dice.below(3) > 0
+    for guest in guests {
+      match dice.below(3) {
+        0 if are_apart => course.kitchen.push(guest)
+        1 if are_apart => course.porch.push(guest)
+        else => {}
+      }
+    }
+
+    courses.push(course)
+  }
+
+  Gathering { title: "", intro: "", guests, insiders, hand, courses }
+}
