@@ -1,4 +1,8 @@
-import test_tabs { css, open_tab, role }
+import test_tabs { BrowserTab, css, open_tab, role }
+import ./advice
+import ./evening { Evening }
+import ./family { Person }
+import ./gatherings
 import ./playing { open_gathering, pick, play }
 
 with test_tabs
@@ -53,4 +57,45 @@ test "one whisper settles Vivian, however much she finds out" {
   play(tab, [:whisper(:felix, :walter), :whisper(:felix, :vivian)])
   expect tab.texts(css(".second > p")) == ["that Walter knows", "that Felix knows"]
   expect tab.texts(css(".nerve")) == ["Has an ally, and will behave"]
+}
+
+fn expect_bubbles_of(tab: BrowserTab, game: Evening) {
+  known = game.party.known
+  for thinker in game.party.guests {
+    tab.click(role(:tab, thinker.title))
+    first = if known.knows(thinker) { "knows" } else { "has no idea" }
+    expect tab.texts(css(".first b")) == ["{thinker.title} {first}"]
+
+    others = Person.all.filter(other => other != thinker and known.knows_about(thinker, other))
+    expect tab.texts(css(".second > p")) == others.map(other => "that {other.title} knows")
+    expect tab.count(css(".relative.of-{thinker.name} .glimpse .cameo")) == others.size
+    for other in others {
+      thirds =
+        Person.all.filter(third => third != other and known.knows_that(thinker, other, third))
+      expect tab.texts(css(".second.of-{other.name} .third"))
+        == thirds.map(third => "that {third.title} knows")
+    }
+  }
+}
+
+test "the bubbles show just what's known, all through a game and all the way back by Undo" {
+  set_time_limit(120s)
+  gathering = gatherings.all[each(0..gatherings.all.size)]
+  tab = open_tab("/")
+  open_gathering(tab, gathering.title)
+  var game = Evening(gathering), earlier = List<Evening>()
+  for move in advice.plan(game) else panic("there's no way to win") {
+    earlier.push(game)
+    game.play(move)
+    play(tab, [move])
+    expect_bubbles_of(tab, game)
+  }
+
+  expect tab.count(css(".finale .earned")) == 3
+  for position in reverse earlier {
+    tab.click("Undo")
+    expect_bubbles_of(tab, position)
+  }
+
+  expect tab.is_disabled("Undo")
 }
