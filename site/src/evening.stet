@@ -135,6 +135,9 @@ pub fn Evening.play(edit self, move: Move) {
   claim identical(@party.guests, old @party.guests)
   claim if succeeds { @has_spent(old @hand, move.card()) }
 
+  // The endings are judged by the record, so a move adds itself to that and rewrites none of it.
+  claim if succeeds { @has_recorded(old self, move) }
+
   // Nobody but Pip and Vivian speaks without being asked.
   claim if succeeds and @announcement is some(made) {
     made.speaker is :pip | :vivian or move == :toast(made.speaker)
@@ -156,7 +159,7 @@ pub fn Evening.play(edit self, move: Move) {
 
 fn Evening.make(edit self, move: Move) {
   proved require @allows(move)
-  claim not @is_over and @party.is_seated_like(old @party)
+  claim not @is_over and @party.is_seated_like(old @party) and @has_recorded(old self, move)
   claim identical(@courses_to_come, old @courses_to_come) and @has_spent(old @hand, move.card())
   claim every a: Person, b: Person, c: Person {
     @in_private().knows_that(a, b, c)
@@ -481,6 +484,13 @@ spec fn Evening.has_spent(self, hand: [Card], spent: Card) -> Bool {
     held = hand.count(it => it == card)
     @hand.count(it => it == card) == if card == spent and held > 0 { held - 1 } else { held }
   }
+}
+
+spec fn Evening.has_recorded(self, before: Evening, move: Move) -> Bool {
+  identical(@history, before.history + [@in_private()])
+    and @beats.last() is some(beat)
+    and beat.move == move
+    and identical(@beats, before.beats + [beat])
 }
 
 spec fn Evening.has_same_past(self, other: Evening) -> Bool {
