@@ -11,12 +11,22 @@ pub Progress is Json
 pub fn Progress.record(edit self, reached: Result) {
   claim @results.has(reached)
   claim every earlier in old @results { @results.has(earlier) }
+  claim every kept in @results { kept == reached or (old @results).has(kept) }
 
   if not @results.has(reached) { @results.push(reached) }
 }
 
 // The most peanuts that a gathering has ever earned.
 pub fn Progress.peanuts(self, gathering: Str) -> Int {
+  claim every kept in @results {
+    if kept.gathering == gathering { kept.ending.peanuts <= result }
+  }
+
+  claim result == 0
+    or (any kept in @results {
+      kept.gathering == gathering and kept.ending.peanuts == result
+    })
+
   @results.filter(it => it.gathering == gathering).map(it => it.ending.peanuts).max() else 0
 }
 
