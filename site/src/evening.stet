@@ -37,8 +37,7 @@ pub type Evening {
       @party.known.knows_that(a, b, c)
     }
   }
-  // The absent are just the guests who missed it, and the unprepared just those to whom it was
-  // news.
+  // The absent are just the guests who missed it. The unprepared are those to whom it was news.
   claim if @announcement is some(made) {
     every p: Person {
       made.absent.has(p) == (@party.guests.has(p) and not @heard_announcement(p))
@@ -52,6 +51,7 @@ pub type Evening {
         == (@party.guests.has(p) and not @history[turn].knows(p) and @history[turn + 1].knows(p))
     }
   }
+  // Whoever has known the secret has known it ever since.
   claim every later in 0..@history.size {
     every earlier in 0..later {
       every p: Person {
@@ -293,27 +293,7 @@ pub fn Evening.slighted(self) -> List<Person> {
 
   prove @party.in_the_dark().is_empty() == @all_know(@party.known)
   if not @party.in_the_dark().is_empty() { return [] }
-  var last_to_hear = List<Person>()
-  spec var quiet_since = 0
-  for turn, beat in @beats {
-    invariant 0 <= quiet_since <= turn and (quiet_since == 0) == last_to_hear.is_empty()
-    invariant quiet_since == 0 or identical(last_to_hear, @beats[quiet_since - 1].newcomers)
-    invariant every guest in @party.guests {
-      @history[turn].knows(guest) == @history[quiet_since].knows(guest)
-    }
-
-    if not beat.newcomers.is_empty() {
-      last_to_hear = beat.newcomers
-      spec quiet_since = turn + 1
-    }
-  }
-
-  prove every p: Person {
-    if @all_know(@in_private()) { last_to_hear.has(p) == @heard_last(p) }
-  } by {
-    if quiet_since > 0 { one_move_is_last(self, quiet_since - 1, last_to_hear[0], p) }
-  }
-
+  var last_to_hear = @latest_newcomers()
   prove if @announcement is some(made) and not made.unprepared.is_empty() {
     made.unprepared.has(made.unprepared[0]) and not @all_know(@in_private())
   }
@@ -329,6 +309,36 @@ pub fn Evening.slighted(self) -> List<Person> {
   last_to_hear.filter(guest => guest.is_proud)
 }
 
+// The newcomers of the last move that had any.
+fn Evening.latest_newcomers(self) -> List<Person> {
+  claim every p: Person {
+    if @all_know(@in_private()) { result.has(p) == @heard_last(p) }
+  }
+
+  var latest = List<Person>()
+  spec var quiet_since = 0
+  for turn, beat in @beats {
+    invariant 0 <= quiet_since <= turn and (quiet_since == 0) == latest.is_empty()
+    invariant quiet_since == 0 or identical(latest, @beats[quiet_since - 1].newcomers)
+    invariant every guest in @party.guests {
+      @history[turn].knows(guest) == @history[quiet_since].knows(guest)
+    }
+
+    if not beat.newcomers.is_empty() {
+      latest = beat.newcomers
+      spec quiet_since = turn + 1
+    }
+  }
+
+  prove every p: Person {
+    if @all_know(@in_private()) { latest.has(p) == @heard_last(p) }
+  } by {
+    if quiet_since > 0 { one_move_is_last(self, quiet_since - 1, latest[0], p) }
+  }
+
+  latest
+}
+
 // A guest heard last if they were in the dark until a move, or the announcement, left nobody so.
 spec fn Evening.heard_last(self, person: Person) -> Bool {
   by_a_move = any turn in 0..@beats.size {
@@ -341,26 +351,6 @@ spec fn Evening.heard_last(self, person: Person) -> Bool {
 
 spec fn Evening.all_know(self, known: Knowledge) -> Bool {
   every guest in @party.guests { known.knows(guest) }
-}
-
-// If the moves left a guest in the dark, only the announcement can have told the last one.
-proof fn no_move_was_last(evening: Evening) {
-  claim every p: Person {
-    if not evening.all_know(evening.in_private()) {
-      evening.heard_last(p)
-        == (evening.party.guests.has(p)
-          and not evening.in_private().knows(p)
-          and evening.all_know(evening.party.known))
-    }
-  }
-}
-
-// If one move told some guest and left none in the dark, then no other move did.
-proof fn one_move_is_last(evening: Evening, turn: Int, newcomer: Person, p: Person) {
-  require 0 <= turn < evening.beats.size and evening.party.guests.has(newcomer)
-  require not evening.history[turn].knows(newcomer) and evening.all_know(evening.history[turn + 1])
-  claim evening.heard_last(p)
-    == (evening.party.guests.has(p) and not evening.history[turn].knows(p))
 }
 
 pub fn Evening.ending(self) -> Ending? {
@@ -391,7 +381,6 @@ pub fn Evening.ending(self) -> Ending? {
     slighted = @slighted()
     prove made.absent.is_empty() or made.absent.has(made.absent[0])
     prove made.unprepared.is_empty() or made.unprepared.has(made.unprepared[0])
-    prove slighted.is_empty() or slighted.has(slighted[0])
     prove made.absent.is_empty() == (every guest in @party.guests { @heard_announcement(guest) })
     prove if made.absent.is_empty() { made.unprepared.is_empty() == @all_know(@in_private()) }
     prove slighted.is_empty() == not (@heard_last(:gran) or @heard_last(:vivian))
@@ -468,6 +457,8 @@ spec fn would_speak(party: Party, asked: Person?) -> Bool {
   }
 }
 
+// The first of these courses has begun, and the news is out just if Pip or Vivian was ready in it.
+// If there were none left, the evening is over with nothing said.
 spec fn Evening.has_moved_on_from(self, courses: [Course]) -> Bool {
   next = courses.first() else return @is_over and @announcement is none
   is_blurted = would_speak(Party { ..@party, known: @in_private() }, none)
@@ -498,4 +489,24 @@ spec fn Evening.has_same_past(self, other: Evening) -> Bool {
     and identical(@hand, other.hand)
     and identical(@beats, other.beats)
     and identical(@history, other.history)
+}
+
+// If the moves left a guest in the dark, only the announcement can have told the last one.
+proof fn no_move_was_last(evening: Evening) {
+  claim every p: Person {
+    if not evening.all_know(evening.in_private()) {
+      evening.heard_last(p)
+        == (evening.party.guests.has(p)
+          and not evening.in_private().knows(p)
+          and evening.all_know(evening.party.known))
+    }
+  }
+}
+
+// If one move told some guest and left none in the dark, then no other move did.
+proof fn one_move_is_last(evening: Evening, turn: Int, newcomer: Person, p: Person) {
+  require 0 <= turn < evening.beats.size and evening.party.guests.has(newcomer)
+  require not evening.history[turn].knows(newcomer) and evening.all_know(evening.history[turn + 1])
+  claim evening.heard_last(p)
+    == (evening.party.guests.has(p) and not evening.history[turn].knows(p))
 }
