@@ -1,7 +1,7 @@
 import random
 import ./endings { Ending }
-import ./family { Person }
-import ./gatherings
+import ./family { Course, Person }
+import ./gatherings { Gathering }
 import ./samples { every_move, made_up_gathering }
 
 test "following one hint after another wins every gathering" {
@@ -34,8 +34,9 @@ fn can_win(game: Evening, edit solved: Map<Situation, Bool>) -> Bool {
 
   if not game.is_over and solved.get(situation) is some(answer) { return answer }
   var is_winnable = game.ending() == :together
-  for move in every_move {
-    if game.refusal(move.card(), move.people()) is not none { continue }
+  allowed = every_move.filter(move => game.refusal(move.card(), move.people()) is none)
+  expect Set.of(legal_moves(game)) == Set.of(allowed)
+  for move in allowed {
     var next = copy game
     next.play(move)
     if can_win(next, edit solved) { is_winnable = true }
@@ -63,4 +64,24 @@ test "the search's shortcuts are right in made-up gatherings too" (seed: u64) {
   set_time_limit(120s)
   var dice = random.new(seed), solved = Map<Situation, Bool>()
   _ = can_win(Evening(made_up_gathering(edit dice, most_courses: 3)), edit solved)
+}
+
+// Few made-up gatherings can be won, and only those can show that the search gave up too soon. So
+// these have one of each card, and end with everyone in the parlor.
+test "the search doesn't give up on made-up gatherings that can be won" {
+  set_time_limit(120s)
+  var dice = random.new(1), winnable = 0
+  for _ in 0..100 {
+    drawn = made_up_gathering(edit dice, most_courses: 3)
+    gathering = Gathering {
+      ..drawn,
+      hand: [:whisper, :glance, :remark],
+      courses: drawn.courses + [Course { title: "" }],
+    }
+
+    var solved = Map<Situation, Bool>()
+    if can_win(Evening(gathering), edit solved) { winnable += 1 }
+  }
+
+  expect winnable >= 25
 }
