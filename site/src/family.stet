@@ -30,5 +30,8 @@ pub fn Room.has_view_of(self, other: Room) -> Bool {
 pub data Course { title: Text, kitchen: List<Person> = [], porch: List<Person> = [] }
 
 pub fn Course.room_of(self, person: Person) -> Room {
+  claim (result == :kitchen) == @kitchen.has(person)
+  claim (result == :parlor) == not (@kitchen.has(person) or @porch.has(person))
+
   if @kitchen.has(person) { :kitchen } else if @porch.has(person) { :porch } else { :parlor }
 }
