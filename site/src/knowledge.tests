@@ -1,6 +1,14 @@
+type FalseGossip {}
+
 fn after(exchanges: [Exchange]) -> Knowledge {
   var knowledge = Knowledge()
-  for exchange in exchanges { knowledge.share(exchange) }
+  for exchange in exchanges {
+    // `share` requires this, and `stet test --coverage` calls this helper with any exchanges at
+    // all.
+    if not exchange.named.all(person => knowledge.knows(person)) { fail FalseGossip {} }
+    knowledge.share(exchange)
+  }
+
   knowledge
 }
 
