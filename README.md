@@ -21,27 +21,36 @@ Pick a face to read that relative's nested thoughts, and what it would take for 
 
 ## The rules that it keeps
 
-These are proved.
+These are proved, for any gathering and any moves, up to `Evening.play` and `Evening.ending`, which the page calls.
 
-- **A private exchange changes only what its participants and witnesses know,** three levels deep. A whisper reaches the pair and those in the room who already know. A glance reaches only the pair, and teaches nothing to a receiver who's in the dark. A remark reaches the room, and nobody learns who overheard it. Over a whole turn, nobody else learns anything unless they hear an announcement.
-- **Nobody is ever wrong** about who knows, and no exchange makes anyone forget.
-- **Each relative decides to speak from their own view.** Changing what everybody else knows doesn't change the decision. Each is ready just when their own rule is met, and never before they know that someone else knows. At each chance to speak, the news comes out just if a guest is ready, and has been asked or doesn't wait to be.
-- **A public announcement informs exactly the people in the room.** They all know that they all know that they all know, and nothing else changes in anyone's mind.
-- **Until the news is out, the elephant weighs a ton for each guest who knows.**
-- **The best ending** is given only if every guest knows that every other knows that they know.
+- **A private exchange changes only what its participants and witnesses know,** three levels deep. Each move teaches all that its rule says, and nothing more.
+  - A whisper makes allies of the pair, and of nobody else. Those in the room who already know see both take it in, and aren't seen. Only Felix passes on names, and only to his listener.
+  - A glance reaches only the pair, and teaches nothing to a receiver who's in the dark. A sender who wasn't sure of the receiver learns nothing.
+  - A remark reaches the room. Nobody learns who else overheard it, at any level, so the speaker learns nothing and nobody gains an ally.
+- **Nobody is ever wrong** about who knows, and nobody forgets. On arrival only the insiders know, and not about each other.
+- **Each relative decides to speak from their own view.** Changing what everybody else knows doesn't change the decision. Each is ready just when they know, have company and their own rule is met, and never before they know that someone else knows.
+- **The news comes out just when a guest is ready, and was asked or is Pip or Vivian.** Whoever spoke was such a guest. There's a chance after each move, and another for Pip and Vivian as the next course begins.
+- **A public announcement informs exactly the people in the room.** They all know that they all know that they all know, and nothing else changes in anyone's mind. So it teaches nothing about anyone outside.
+- **A move is allowed just when** the evening isn't over, its card is in hand if it needs one, and whoever acts is a guest who knows and has the others within reach. It uses up that card, and a course unless the evening ends. A move that's refused changes nothing.
+- **The best ending is given just for a toast to every guest, when all of them knew beforehand and nobody proud heard last.** Each other ending is given just for its own cause. Who was absent, who was unprepared and who heard last are all as they really were, by what people knew after each move.
+- **The elephant weighs a ton for each guest who knows,** and once the news is out, for each of those who missed it.
+- **Recording an ending loses none and adds no other,** and a gathering's peanuts are the most that it has earned.
+
+The proofs stop at the rules. They say nothing of what the page draws, or that a click makes the move that was meant. They cover calls that return, and don't rule out a panic. Their words are the code's own one-line definitions of knowing, of sharing a room and of hearing the announcement (`knows_that`, `is_with` and `heard_announcement`), which the model below checks.
 
 These are only tested.
 
-- Just what a whisper's witnesses learn, the names that Felix passes on, and the elephant's weight after an announcement. Generated games are compared, thought by thought, with a separate plain model.
-- Which moves are refused, when the chances to speak come, who heard last, and so which ending a game gets.
-- That every gathering can be won by following the hints. That a hint gives up only when there's no way to win is checked at every position of the first two gatherings, and not in the others.
-- All that the page draws and says, the keyboard, the phone's layout, Undo and saving.
+- Which reason is given for a refusal, and who speaks if two could. Whole games are compared with a separate plain model, which works out every thought, refusal, speaker and ending for itself. They're played in the seven gatherings and in thousands of made-up ones, which reach every ending, and in which Pip and Vivian each speak as a course begins.
+- The hints. At every position of all seven gatherings, and of some hundreds of short made-up ones, a hint's plan really wins, and a hint gives up only when there's no way to win. Every gathering can be won by following them.
+- All that the page draws and says, including whom the diary names as witnesses, the keyboard, the phone's layout, Undo and saving. Every thought bubble is read back through a won game of each gathering, and again as it's undone.
+
+One rule is checked whenever a gathering is made: it lists no guest twice, and has insiders, who are all guests.
 
 ## Where the brief was silent
 
 - An ally is someone who, as you know, knows that you know.
 - Gran and Vivian resent really being last, since the family compares notes afterward. A tie for last place counts.
-- Pip and Vivian speak unasked, as soon as they're ready and have company. Any announcement ends the evening.
+- Pip and Vivian speak unasked, as soon as they're ready and have company. If both are ready, the one who's first on the guest list speaks. Any announcement ends the evening.
 - Someone who knows, and misses the announcement, is still keeping quiet. So some elephant is left.
 
 ## The code
