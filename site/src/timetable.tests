@@ -1,4 +1,6 @@
 import test_tabs { BoundingBox, css, open_tab }
+import ./family { Room }
+import ./gatherings
 import ./playing { open_gathering }
 
 with test_tabs
@@ -17,4 +19,24 @@ test "the three who take their martinis in the kitchen can all be seen" {
   kitchen = tab.bounding_box(css(".timetable li:nth-child(2) .kitchen"))
   heads = tab.bounding_boxes(css(".timetable li:nth-child(2) .kitchen .cameo"))
   expect heads.map(head => is_within(head, kitchen)) == [true, true, true]
+}
+
+test "every guest's whole face is in their room, in every course and on any size of screen" {
+  set_time_limit(120s)
+  (width, height) = each((320, 568), (768, 1024), (1280, 720), (1920, 1080))
+  tab = open_tab("/")
+  tab.resize(width, height)
+  for gathering in gatherings.all {
+    open_gathering(tab, gathering.title)
+    plans = Room.all.map(room => tab.bounding_boxes(css(".timetable .{room.name}")))
+    for guest in gathering.guests {
+      heads = tab.bounding_boxes(css(".timetable .of-{guest.name}"))
+      expect heads.size == gathering.courses.size
+      for at, course in gathering.courses {
+        expect is_within(heads[at], plans[Int(course.room_of(guest))][at])
+      }
+    }
+
+    expect not tab.overflows_horizontally(css("html, .plan"))
+  }
 }
