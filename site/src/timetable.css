@@ -28,8 +28,11 @@ li[aria-current] { background: var(--gold); color: var(--ink); font-weight: bold
   flex-wrap: wrap;
   place-content: center;
   gap: 1px;
-  height: 2.75rem;
+  min-height: 2.75rem;
 }
+
+/* A crowded room is at least two faces wide, so that it's no taller than the others. */
+.plan .crowded { min-width: calc(2 * var(--cameo) + 4px) }
 
 .plan .kitchen { background: #cfe0cb }
 .plan .parlor { flex: 2.2; background: #f7e7c8 }

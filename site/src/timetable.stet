@@ -25,7 +25,13 @@ view FloorPlan(course: Course) {
     for room in Room.all {
       people = Party { ..game.evening.party, course }.people_in(room)
       label = "{room.title}: {names(people)}"
-      <div class={room.name} role="img" aria-label={label} data-tip={label}>
+      <div
+        class={room.name}
+        class.crowded={people.size > 2}
+        role="img"
+        aria-label={label}
+        data-tip={label}
+      >
         for person in people { <Cameo person={person}/> }
       </div>
     }

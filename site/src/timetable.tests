@@ -26,6 +26,7 @@ test "every guest's whole face is in their room, in every course and on any size
   (width, height) = each((320, 568), (768, 1024), (1280, 720), (1920, 1080))
   tab = open_tab("/")
   tab.resize(width, height)
+  tab.set_reduced_motion(true)  // Otherwise each step waits for the family to finish walking.
   for gathering in gatherings.all {
     open_gathering(tab, gathering.title)
     plans = Room.all.map(room => tab.bounding_boxes(css(".timetable .{room.name}")))
