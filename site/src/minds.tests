@@ -51,6 +51,15 @@ test "the panel says how near each relative is to speaking, and who is slighted"
   expect tab.texts(css(".quirk")) == ["Slighted. She was the last to hear."]
 }
 
+test "Gran needs nobody to hear after her if she arrived knowing" {
+  tab = open_tab("/")
+  pick(tab, :gran)
+  expect tab.has_text(css(".quirk"), "She’ll resent it")
+  open_gathering(tab, "Everybody Knows")
+  pick(tab, :gran)
+  expect not tab.has_text(css(".quirk"), "She’ll resent it")
+}
+
 test "one whisper settles Vivian, however much she finds out" {
   tab = open_tab("/")
   open_gathering(tab, "The Grapevine")
