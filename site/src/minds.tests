@@ -1,8 +1,9 @@
+import random
 import test_tabs { BrowserTab, css, open_tab, role }
 import ./advice
 import ./evening { Evening }
 import ./family { Person }
-import ./gatherings
+import ./gatherings { Gathering }
 import ./playing { open_gathering, pick, play }
 
 with test_tabs
@@ -107,4 +108,56 @@ test "the bubbles show just what's known, all through a game and all the way bac
   }
 
   expect tab.is_disabled("Undo")
+}
+
+// What a guest's panel said at each position of a game, and at how many they were in the dark.
+data Reading { quirks: List<Text> = [], time_in_the_dark: Int = 0 }
+
+fn read_panels(tab: BrowserTab, guests: [Person], edit readings: Map<Person, Reading>) {
+  for guest in guests {
+    tab.click(role(:tab, guest.title))
+    edit reading = readings.get_or_insert(guest, Reading {})
+    reading.quirks.push(tab.texts(css(".quirk")).join(" "))
+    if tab.is_visible("{guest.title} has no idea") { reading.time_in_the_dark += 1 }
+  }
+}
+
+// Of many random games, the one that slights the most people.
+fn most_tactless_game(gathering: Gathering) -> Evening {
+  var dice = random.new(1), games = List<Evening>()
+  for _ in 0..300 {
+    var game = Evening(gathering)
+    while not game.is_over {
+      options = advice.legal_moves(game)
+      game.play(options[dice.below(options.size)])
+    }
+
+    games.push(game)
+  }
+
+  games.max_by(game => game.slighted().size) else panic("no game was played")
+}
+
+test "a warning that someone will be slighted comes true, and nobody is slighted without one" {
+  set_time_limit(120s)
+  gathering = gatherings.all[each(0..gatherings.all.size)]
+  tab = open_tab("/")
+  open_gathering(tab, gathering.title)
+  game = most_tactless_game(gathering)
+  expect game.party.in_the_dark().is_empty()
+  var readings = Map<Person, Reading>()
+  read_panels(tab, gathering.guests, edit readings)
+  for beat in game.beats {
+    play(tab, [beat.move])
+    read_panels(tab, gathering.guests, edit readings)
+  }
+
+  for guest, reading in readings {
+    was_last = game.party.in_the_dark().is_empty()
+      and readings.all((_, other) => other.time_in_the_dark <= reading.time_in_the_dark)
+    warnings = reading.quirks.count(quirk => quirk.contains("She’ll resent it"))
+    slights = reading.quirks.count(quirk => quirk.contains("Slighted."))
+    expect game.slighted().has(guest) == (was_last and warnings > 0)
+    expect slights == if game.slighted().has(guest) { reading.quirks.size - warnings } else { 0 }
+  }
 }
