@@ -33,6 +33,8 @@ view Temperament(person: Person) {
   if not game.evening.is_over { <Nerve person={person}/> }
   if game.evening.slighted().has(person) {
     <p class="quirk hurt"><b>"Slighted. "</b>"She was the last to hear."</p>
+  } else if person.is_proud and game.evening.party.known.knows(person) {
+    <p class="quirk"><b>"Proud. "</b>"But she wasn’t the last to hear."</p>
   } else if person.is_proud {
     <p class="quirk"><b>"Proud. "</b>"She’ll resent it unless someone hears after her."</p>
   }
