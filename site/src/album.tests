@@ -36,6 +36,13 @@ test "changing gathering in the middle of a move leaves nothing behind" {
   expect tab.count(css(".eligible")) == 0 and tab.is_visible("Walter knows")
 }
 
+test "picking the gathering that's under way goes back to it" {
+  tab = open_tab("/")
+  play(tab, [:whisper(:walter, :gran), :wait])
+  open_gathering(tab, "Sunday Tea")
+  expect tab.is_visible("Now: Scones") and tab.is_enabled("Undo")
+}
+
 test "a damaged save is an empty album" {
   tab = open_tab("/")
   tab.store(:local, "progress", "pickles")
