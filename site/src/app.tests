@@ -104,6 +104,29 @@ test "reading the rules doesn't disturb a move that's half made" {
   expect tab.count(css("dialog")) == 0 and tab.is_visible("Walter whispers to whom?")
 }
 
+test "of all that the toolbar leads to, only Undo and Restart take back a gathering's moves" {
+  tab = open_tab("/")
+  open_gathering(tab, "Thin Walls")
+  play(tab, [:remark(:walter), :wait])
+  diary = tab.texts(css(".diary li"))
+
+  tools = tab.texts(css("nav button")).filter(tool => tool != "Undo" and tool != "Restart")
+  tab.click(tools[each(0..tools.size)])
+  choices = tab.texts(css("dialog button"))
+  if not choices.is_empty() {
+    match choices.get(each(0..=choices.size)) {
+      some(choice) => tab.click(css("dialog button", text: choice))
+      none => tab.press("escape")
+    }
+  }
+
+  if tab.has_text(css(".intro"), "Thin Walls") {
+    expect tab.texts(css(".diary li")) == diary
+    tab.click("Undo")
+    expect tab.texts(css(".diary li")) == diary[..1]
+  }
+}
+
 test "the last gathering can be won on a phone" {
   set_time_limit(120s)
   tab = open_tab("/")
