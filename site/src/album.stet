@@ -11,7 +11,8 @@ pub view Album(on.close) {
   live found = Ending.all.count(ending => game.achieved.has_seen(ending))
 
   fn open(index: Int) {
-    game.start(index)
+    is_under_way = index == game.gathering_index and not game.evening.is_over
+    if not is_under_way { game.start(index) }
     on.close()
   }
 

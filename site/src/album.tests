@@ -43,6 +43,13 @@ test "picking the gathering that's under way goes back to it" {
   expect tab.is_visible("Now: Scones") and tab.is_enabled("Undo")
 }
 
+test "picking a gathering that has just ended begins it again" {
+  tab = open_tab("/")
+  play(tab, [:whisper(:walter, :gran), :toast(:walter)])
+  open_gathering(tab, "Sunday Tea")
+  expect tab.is_visible("Now: Coats off")
+}
+
 test "a damaged save is an empty album" {
   tab = open_tab("/")
   tab.store(:local, "progress", "pickles")
