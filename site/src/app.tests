@@ -94,6 +94,14 @@ test "a move can be made, dropped and undone by the keyboard" {
   expect tab.is_visible("Now: Coats off")
 }
 
+test "a card stays chosen when its key is held down" {
+  tab = open_tab("/")
+  tab.key_down("w")
+  tab.key_repeat("w")
+  tab.key_up("w")
+  expect tab.is_visible("Who whispers?")
+}
+
 test "reading the rules doesn't disturb a move that's half made" {
   tab = open_tab("/")
   pick_card(tab, :whisper)
