@@ -102,6 +102,17 @@ test "a card stays chosen when its key is held down" {
   expect tab.is_visible("Who whispers?")
 }
 
+test "each shortcut acts once, however long its key is held" {
+  shortcut = commands.all[each(0..commands.all.size)].keys
+  tab = open_tab("/")
+  open_gathering(tab, "Vivian Drops In")
+  play(tab, [:wait, :wait])
+  tab.key_down(shortcut)
+  after_one_press = tab.screen()
+  tab.key_repeat(shortcut)
+  expect tab.screen() == after_one_press
+}
+
 test "reading the rules doesn't disturb a move that's half made" {
   tab = open_tab("/")
   pick_card(tab, :whisper)
