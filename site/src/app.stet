@@ -16,11 +16,14 @@ var shows_album = false
 var shows_help = false
 var listener = shortcuts.Listener()
 
+// A key that's held acts once. Otherwise W would pick a card up and put it back by turns.
+fn hear_key(event: KeyEvent) {
+  request = @listener.press(event, commands.all) else return
+  if not event.repeat { commands.run(request) }
+}
+
 view Page() {
-  <div
-    class="light page"
-    on.keydown={if @listener.press(event, commands.all) is some(request) { commands.run(request) }}
-  >
+  <div class="light page" on.keydown={hear_key(event)}>
     <header>
       <h1>"Nobody Mention the " <em>"Elephant"</em></h1>
       <Toolbar/>
