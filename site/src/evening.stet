@@ -107,6 +107,14 @@ spec fn Evening.allows(self, move: Move) -> Bool {
   not @is_over and has_card and is_possible(@party, move)
 }
 
+// The page asks for a card, and then for one person at a time, and may refuse each of those picks.
+// They all get through just when the whole move is allowed.
+pub proof fn picks_lead_to_allowed_moves(evening: Evening, move: Move) {
+  spec people = move.people()
+  claim evening.allows(move)
+    == (every picked in 0..=people.size { evening.refusal(move.card(), people[..picked]) is none })
+}
+
 pub fn Evening.play(edit self, move: Move) {
   claim if old @is_over { fails }
   claim succeeds == (old self).allows(move)

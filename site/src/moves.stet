@@ -43,6 +43,10 @@ pub fn Move.asked(self) -> Person? {
 
 // This is none unless the card has just the people that it needs.
 pub fn Card.move_with(self, people: [Person]) -> Move? {
+  claim every move: Move {
+    (result == move) == (move.card() == self and move.people() == people)
+  }
+
   match (self, people) {
     (:whisper, [actor, other]) => :whisper(actor, other)
     (:glance, [actor, other]) => :glance(actor, other)
