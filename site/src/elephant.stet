@@ -1,4 +1,5 @@
 // The elephant. At full scale it's 400 high, and sits on (0, 0).
+import ./family { family_size }
 
 const hide: Literal = "#9aa3bd"
 const shade: Literal = "#838ca9"
@@ -14,6 +15,9 @@ table scale_for(tons: Int) -> F64 {
   5    => 1.0
   else => 1.16
 }
+
+// It grows with every person who knows, up to the whole family.
+claim every tons in 0..family_size { scale_for(tons) < scale_for(tons + 1) }
 
 pub view Elephant(tons: Int) {
   <g class="elephant" style.scale={scale_for(tons)}>

@@ -24,6 +24,9 @@ pub table Ending | title: Str                     | peanuts: Int {
 
 pub Ending is Json
 
+// A gathering counts as won once it has all its peanuts, so only the best ending may earn them.
+claim every ending: Ending { (ending.peanuts >= most_peanuts) == (ending == :together) }
+
 // `slighted` has the proud relatives who heard last.
 pub fn judge(announcement: Announcement, slighted: [Person]) -> Ending {
   claim result != :unspoken

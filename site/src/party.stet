@@ -50,6 +50,8 @@ pub fn Party.is_ready(self, person: Person) -> Bool {
 }
 
 pub fn Party.would_toast(self, person: Person) -> Bool {
+  claim result == (person is not :pip | :vivian and @is_ready(person))
+
   not person.is_impulsive and @is_ready(person)
 }
 
