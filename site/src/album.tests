@@ -50,6 +50,32 @@ test "picking a gathering that has just ended begins it again" {
   expect tab.is_visible("Now: Coats off")
 }
 
+// Progress is saved under each gathering's title, so rewording one would lose what players earned.
+test "an album that's already saved still shows every gathering's peanuts and every ending" {
+  results = [
+    `{"gathering":"Sunday Tea","ending":"unspoken"}`,
+    `{"gathering":"Sunday Tea","ending":"together"}`,
+    `{"gathering":"Thin Walls","ending":"together"}`,
+    `{"gathering":"Everybody Knows","ending":"left_out"}`,
+    `{"gathering":"Little Pitchers","ending":"blurted"}`,
+    `{"gathering":"Vivian Drops In","ending":"bombshell"}`,
+    `{"gathering":"Vivian Drops In","ending":"scene"}`,
+    `{"gathering":"The Grapevine","ending":"cold_shoulder"}`,
+    `{"gathering":"The Centenary","ending":"together"}`,
+  ]
+
+  tab = open_tab("/")
+  tab.store(:local, "progress", `{"results":[` + results.join(",") + "]}")
+  tab.reload()
+  expect tab.is_visible("Now: Juice")
+  tab.click("Gatherings")
+  for at, peanuts in [3, 3, 1, 1, 2, 1, 3] {
+    expect tab.count(css(".invitation:nth-child({at + 1}) .earned")) == peanuts
+  }
+
+  expect tab.is_visible("Endings found: 7 of 7")
+}
+
 test "a damaged save is an empty album" {
   tab = open_tab("/")
   tab.store(:local, "progress", "pickles")

@@ -138,3 +138,6 @@ pub const all: List<Gathering> = [
     ],
   },
 ]
+
+// Two gatherings with one title would share their peanuts.
+expect Set.of(all.map(gathering => gathering.title)).size == all.size
