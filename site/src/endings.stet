@@ -1,4 +1,6 @@
 // How an evening ends, which depends on how the news came out.
+must not panic
+
 import json { Json }
 import ./family { Person }
 

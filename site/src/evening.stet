@@ -1,4 +1,6 @@
 // One game: a move in each course, until somebody says it out loud or everybody goes home.
+must not panic
+
 import ./endings { Announcement, Ending, judge }
 import ./family { Course, Person }
 import ./gatherings { Gathering }

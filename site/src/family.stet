@@ -1,4 +1,5 @@
 // The Pembertons, and the rooms of their house.
+must not panic
 
 pub const family_size = 6
 

@@ -1,4 +1,6 @@
 // Who knows the secret, who knows that they know, and who knows that.
+must not panic
+
 import ./family { Person, family_size }
 
 // One occasion on which the secret comes up.

@@ -1,4 +1,6 @@
 // What the player can ask for, and why it may be refused.
+must not panic
+
 import ./family { Person }
 import ./party { Party }
 

@@ -1,4 +1,6 @@
 // When each relative is ready to say it out loud.
+must not panic
+
 import ./family { Person }
 import ./knowledge { Mind }
 

@@ -1,4 +1,6 @@
 // The four ways in which the secret travels, and what each of them teaches whom.
+must not panic
+
 import ./family { Course, Person, Room }
 import ./knowledge { Exchange, Knowledge }
 import ./nerve { Outlook }

@@ -1,4 +1,6 @@
 // What the player has achieved, which the browser keeps.
+must not panic
+
 import json { Json }
 import ./endings { Ending }
 
