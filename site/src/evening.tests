@@ -79,6 +79,16 @@ test "Pip holds it in until she has company" {
   expect evening.ending() == :blurted
 }
 
+test "Vivian gets in ahead of Pip when one whisper at the Centenary sets them both off" {
+  var evening = Evening(gatherings.all[6])
+  for move in [Move.wait, :wait, :wait, :wait, :remark(:walter)] { evening.play(move) }
+  var after_whisper = copy evening.party
+  if after_whisper.known.knows(:felix) { _ = after_whisper.whisper(:felix, :june) }
+  expect after_whisper.is_ready(:pip) and after_whisper.is_ready(:vivian)
+  evening.play(:whisper(:felix, :june))
+  expect evening.ending() == :scene
+}
+
 test "a move that can't be made is refused" {
   expect tea([:whisper(:june, :gran)]) fails Refusal.in_the_dark(:june)
   expect tea([:whisper(:walter, :felix)]) fails Refusal.out_of_reach(:felix)
