@@ -8,6 +8,11 @@ Pemberton's Pickles is being sold. Half the family knows, nobody will say so, an
 
 It's a page of HTML and SVG, written in Stet. Stet's pages are experimental, and this one has been tried only in Chromium.
 
+## Questions for the owner
+
+- **Should a half-played game be kept?** Today only endings are saved. A reload, Restart or opening another gathering drops up to five moves, with no warning and no Undo. The moves could be saved for each gathering instead.
+- **Who speaks when Pip and Vivian are ready together?** Today it's the first on the guest list, which is always Vivian, so the player gets The Scene and no peanut. Pip would earn one. To see it, wait four times in The Centenary, have Walter make a remark, and have Felix whisper to June.
+
 ## How to play
 
 Choose a move, and then the people who make it. Each move takes one course, and people change rooms between courses, as the strip under your cards shows.
@@ -17,7 +22,7 @@ Choose a move, and then the people who make it. Each move takes one course, and 
 - **A remark** is overheard by the whole room, and nobody can tell who else heard it.
 - **A toast** makes the news public, if the speaker has the nerve.
 
-Pick a face to read that relative's nested thoughts, and what it would take for them to speak. There are seven endings. The best needs a toast when everyone is in the room, everyone knows already, and nobody proud heard last. Undo is free, and Hint gives a next move from wherever you are. The browser keeps the endings that you've reached, but not a game that's half played.
+Pick a face to read that relative's nested thoughts, and what it would take for them to speak. There are seven endings. The best needs a toast when everyone is in the room, everyone knows already, and nobody proud heard last. Undo is free, and Hint gives a next move for as long as the best ending is within reach. The browser keeps the endings that you've reached, but not a game that's half played.
 
 ## The rules that it keeps
 
@@ -31,27 +36,30 @@ These are proved, for any gathering and any moves, up to `Evening.play` and `Eve
 - **Each relative decides to speak from their own view.** Changing what everybody else knows doesn't change the decision. Each is ready just when they know, have company and their own rule is met, and never before they know that someone else knows.
 - **The news comes out just when a guest is ready, and was asked or is Pip or Vivian.** Whoever spoke was such a guest. There's a chance after each move, and another for Pip and Vivian as the next course begins.
 - **A public announcement informs exactly the people in the room.** They all know that they all know that they all know, and nothing else changes in anyone's mind. So it teaches nothing about anyone outside.
-- **A move is allowed just when** the evening isn't over, its card is in hand if it needs one, and whoever acts is a guest who knows and has the others within reach. It uses up that card, and a course unless the evening ends. A move that's refused changes nothing.
+- **A move is allowed just when** the evening isn't over, its card is in hand if it needs one, and whoever acts is a guest who knows and has the others within reach. It uses up that card, and a course unless the evening ends. A move that's refused changes nothing. Picking its card and its people one at a time gets through just when the whole move is allowed.
 - **The best ending is given just for a toast to every guest, when all of them knew beforehand and nobody proud heard last.** Each other ending is given just for its own cause. Who was absent, who was unprepared and who heard last are all as they really were, by what people knew after each move.
-- **The elephant weighs a ton for each guest who knows,** and once the news is out, for each of those who missed it.
-- **Recording an ending loses none and adds no other,** and a gathering's peanuts are the most that it has earned.
+- **The elephant weighs a ton for each guest who knows,** and once the news is out, for each of those who missed it. Each ton has a larger size than the one before.
+- **Recording an ending loses none and adds no other,** and a gathering's peanuts are the most that it has earned. Only the best ending earns all three.
+- **The rules never panic,** from starting an evening to recording its ending.
 
-The proofs stop at the rules. They say nothing of what the page draws, or that a click makes the move that was meant. They cover calls that return, and don't rule out a panic. Their words are the code's own one-line definitions of knowing, of sharing a room and of hearing the announcement (`knows_that`, `is_with` and `heard_announcement`), which the model below checks.
+The proofs stop at the rules. They say nothing of what the page draws, or that a click makes the move that was meant. They don't rule out a panic in the page's own code or in the search for hints. Their words are the code's own one-line definitions of knowing, of sharing a room and of hearing the announcement (`knows_that`, `is_with` and `heard_announcement`), which the model below checks.
 
 These are only tested.
 
 - Which reason is given for a refusal, and who speaks if two could. Whole games are compared with a separate plain model, which works out every thought, refusal, speaker and ending for itself. They're played in the seven gatherings and in thousands of made-up ones, which reach every ending, and in which Pip and Vivian each speak as a course begins.
 - The hints. At every position of all seven gatherings, and of some hundreds of short made-up ones, a hint's plan really wins, and a hint gives up only when there's no way to win. Every gathering can be won by following them.
-- All that the page draws and says, including whom the diary names as witnesses, the keyboard, the phone's layout, Undo and saving. Every thought bubble is read back through a won game of each gathering, and again as it's undone.
+- All that the page draws and says, including whom the diary names as witnesses, the keyboard, the phone's layout, Undo and saving. Every thought bubble is read back through a won game of each gathering, and again as it's undone. The warnings about who'll be slighted are compared with how a game of each gathering comes out, and every face in the timetables is measured at four sizes of screen.
 
 One rule is checked whenever a gathering is made: it lists no guest twice, and has insiders, who are all guests.
 
 ## Where the brief was silent
 
 - An ally is someone who, as you know, knows that you know.
-- Gran and Vivian resent really being last, since the family compares notes afterward. A tie for last place counts.
+- Gran and Vivian resent really being last, since the family compares notes afterward. A tie for last place counts, but someone who arrives knowing is never last.
 - Pip and Vivian speak unasked, as soon as they're ready and have company. If both are ready, the one who's first on the guest list speaks. Any announcement ends the evening.
 - Someone who knows, and misses the announcement, is still keeping quiet. So some elephant is left.
+- Picking the current gathering in the album goes back to its game, or begins it again if that has ended.
+- A shortcut acts once, however long its key is held.
 
 ## The code
 
