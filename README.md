@@ -8,11 +8,6 @@ Pemberton's Pickles is being sold. Half the family knows, nobody will say so, an
 
 It's a page of HTML and SVG, written in Stet. Stet's pages are experimental, and this one has been tried only in Chromium.
 
-## Questions for the owner
-
-- **Should a half-played game be kept?** Today only endings are saved. A reload, Restart or opening another gathering drops up to five moves, with no warning and no Undo. The moves could be saved for each gathering instead.
-- **Who speaks when Pip and Vivian are ready together?** Today it's the first on the guest list, which is always Vivian, so the player gets The Scene and no peanut. Pip would earn one. To see it, wait four times in The Centenary, have Walter make a remark, and have Felix whisper to June.
-
 ## How to play
 
 Choose a move, and then the people who make it. Each move takes one course, and people change rooms between courses, as the strip under your cards shows.
@@ -22,7 +17,17 @@ Choose a move, and then the people who make it. Each move takes one course, and 
 - **A remark** is overheard by the whole room, and nobody can tell who else heard it.
 - **A toast** makes the news public, if the speaker has the nerve.
 
-Pick a face to read that relative's nested thoughts, and what it would take for them to speak. There are seven endings. The best needs a toast when everyone is in the room, everyone knows already, and nobody proud heard last. Undo is free, and Hint gives a next move for as long as the best ending is within reach. The browser keeps the endings that you've reached, but not a game that's half played.
+Pick a face to read that relative's nested thoughts, and what it would take for them to speak. There are seven endings. The best needs a toast when everyone is in the room, everyone knows already, and nobody proud heard last. Undo is free, and Hint gives a next move for as long as the best ending is within reach.
+
+## What the browser keeps
+
+It keeps the endings that you've reached, and each gathering's half-played game.
+
+- Opening a gathering, from the album or by Next, brings back its position and its diary, and Undo reaches back to the first move.
+- A reload returns to the gathering that was on screen, if it's half played. Otherwise the page opens at the first gathering that's short of three peanuts.
+- What's kept follows Undo and Restart. A finished game isn't kept, but undoing its last move makes it half played again.
+- A card that's only been picked up isn't kept, nor is a hint.
+- If a kept game can't be read, or has a move that isn't allowed, that gathering begins again, and nothing else is lost.
 
 ## The rules that it keeps
 
