@@ -64,6 +64,7 @@ One rule is checked whenever a gathering is made: it lists no guest twice, and h
 - Pip and Vivian speak unasked, as soon as they're ready and have company. If both are ready, the one who's first on the guest list speaks. Any announcement ends the evening.
 - Someone who knows, and misses the announcement, is still keeping quiet. So some elephant is left.
 - Picking the current gathering in the album goes back to its game, or begins it again if that has ended.
+- After a move, the page stays for 2.4 seconds in the course in which it was made, and shows what it taught. Everything moves on together then, or as soon as you pick a card or ask for a hint.
 - A shortcut acts once, however long its key is held.
 
 ## The code

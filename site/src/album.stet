@@ -11,7 +11,7 @@ pub view Album(on.close) {
   live found = Ending.all.count(ending => game.achieved.has_seen(ending))
 
   fn open(index: Int) {
-    is_under_way = index == game.gathering_index and not game.evening.is_over
+    is_under_way = index == game.gathering_index and not game.on_stage.is_over
     if not is_under_way { game.start(index) }
     on.close()
   }

@@ -33,7 +33,7 @@ view Page() {
         <p class="intro"><strong>"{game.gathering.title}. "</strong>{game.gathering.intro}</p>
         <House/>
         <section class="sheet controls" aria-label="Your move">
-          if game.evening.ending() is some(ending) {
+          if game.on_stage.ending() is some(ending) {
             <Finale ending={ending}/>
           } else {
             <Prompt/>
@@ -52,7 +52,7 @@ view Page() {
 
 view Toolbar() {
   <nav aria-label="Game">
-    <button class="tool" disabled={game.evening.is_over} on.click={game.ask_for_hint()}>
+    <button class="tool" disabled={game.on_stage.is_over} on.click={game.ask_for_hint()}>
       <Icon name={icons.lightbulb}/>"Hint"
     </button>
     <button class="tool" disabled={not game.can_undo} on.click={game.take_back()}>

@@ -1,4 +1,4 @@
-import test_tabs { css, open_tab }
+import test_tabs { css, open_tab, wait }
 import ./playing { open_gathering, pick, pick_card, play }
 
 with test_tabs
@@ -14,6 +14,7 @@ test "a whisper uses up a card and a course, and feeds the elephant" {
   tab = open_tab("/")
   play(tab, [:whisper(:walter, :gran)])
   expect tab.texts(css(".move .left")) == ["1 left"]
+  wait(3s)
   expect tab.texts(css(".course")) == ["Coats off", "Now: Tea", "Scones", "Goodbyes"]
   expect tab.is_visible("Parlor, with 3-ton elephant")
   play(tab, [:whisper(:walter, :gran)])
@@ -88,6 +89,7 @@ test "a move can be made, dropped and undone by the keyboard" {
   tab.press("w")
   tab.press_in("Walter, in the parlor", "enter")
   tab.press_in("Gran, in the parlor", "enter")
+  wait(3s)
   expect tab.is_visible("Now: Tea")
   tab.press("u")
   tab.press("u")

@@ -13,7 +13,7 @@ pub view Balloon(person: Person) {
     } else {
       <Reaction person={person} beat={replay.beat}/>
     }
-  } else if game.evening.announcement?.speaker == person {
+  } else if game.on_stage.announcement?.speaker == person {
     <p class="speech aloud" aria-hidden="true">{story.announced(person)}</p>
   }
 }

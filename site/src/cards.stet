@@ -15,9 +15,9 @@ pub view Prompt() {
       {prompts.rule(draft.card)}
     } else if game.hint is some(hint) {
       "The elephant murmurs: " <strong>"“{prompts.suggestion(hint.move)}”"</strong>
-    } else if story.so_far(game.evening).last() is some(latest) {
+    } else if story.so_far(game.on_stage).last() is some(latest) {
       {latest}
-      if game.evening.courses_to_come.is_empty() { <strong>" This is your last move."</strong> }
+      if game.has_one_move_left { <strong>" This is your last move."</strong> }
     } else {
       <strong>"Choose a move, then the people in the house who make it. "</strong>
       "Each move takes one course."
@@ -37,13 +37,13 @@ view CardButton(card: Card) {
   <button
     class="plain move is-{card.name}"
     aria-pressed={game.draft?.card == card}
-    disabled={game.evening.refusal(card, []) is not none}
+    disabled={game.on_stage.refusal(card, []) is not none}
     on.click={game.choose_card(card)}
   >
     <b><CardIcon card={card}/>{card.title}</b>
     <small>{prompts.summary(card)}</small>
     if card.is_limited() {
-      <span class="left">"{game.evening.hand.count(held => held == card)} left"</span>
+      <span class="left">"{game.on_stage.hand.count(held => held == card)} left"</span>
     }
   </button>
 }

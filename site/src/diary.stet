@@ -5,13 +5,13 @@ import ./story
 pub view Diary() {
   <section class="diary" aria-label="The evening so far">
     <h2>"The evening so far"</h2>
-    if game.evening.beats.is_empty() {
+    if game.on_stage.beats.is_empty() {
       <p>
         "Nobody has said a thing. Pick any face to see what they know, and what it would take for them to speak."
       </p>
     }
     <ol>
-      for at, paragraph in story.so_far(game.evening) key at {
+      for at, paragraph in story.so_far(game.on_stage) key at {
         <li><b>"{game.gathering.courses[at].title}. "</b>{paragraph}</li>
       }
     </ol>

@@ -167,6 +167,31 @@ pub fn Evening.play(edit self, move: Move) {
   if not @is_over { @serve_next_course() }
 }
 
+// The evening as a move leaves it, before anyone walks on to the next course.
+pub fn Evening.just_after(self, move: Move) -> Evening {
+  claim succeeds == @allows(move)
+  claim if succeeds {
+    result.party.is_seated_like(@party)
+      and identical(result.courses_to_come, @courses_to_come)
+      and result.has_recorded(self, move)
+      and result.has_spent(@hand, move.card())
+  }
+
+  claim if succeeds {
+    every a: Person, b: Person, c: Person {
+      result.in_private().knows_that(a, b, c)
+        == (@party.known.knows_that(a, b, c) or teaches(@party, move, a, b, c))
+    }
+  }
+
+  if @refusal(move.card(), move.people()) is some(refusal) { fail refusal }
+  var paused = copy self
+  paused.make(move)
+  paused.let_someone_speak(move.asked())
+  if @courses_to_come.is_empty() { paused.is_over = true }
+  paused
+}
+
 fn Evening.make(edit self, move: Move) {
   proved require @allows(move)
   claim not @is_over and @party.is_seated_like(old @party) and @has_recorded(old self, move)

@@ -7,7 +7,7 @@ import ./gatherings
 pub view Finale(ending: Ending) {
   <div class="finale" tabindex="-1" autofocus>
     <h2>{ending.title}<Peanuts count={ending.peanuts}/></h2>
-    <p class="epilogue">{epilogues.epilogue(game.evening)}</p>
+    <p class="epilogue">{epilogues.epilogue(game.on_stage)}</p>
     <div class="row">
       <button class.primary={ending != :together} on.click={game.start(game.gathering_index)}>
         "Play it again"

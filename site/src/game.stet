@@ -4,10 +4,9 @@ import extra/undo
 import ./advice
 import ./endings { most_peanuts }
 import ./evening { Beat, Evening }
-import ./family { Course, Person }
+import ./family { Person }
 import ./gatherings
 import ./moves { Card, Move, Refusal }
-import ./party { Party }
 import ./progress { Progress, Result }
 
 const replay_time = 2400ms
@@ -15,14 +14,16 @@ const replay_time = 2400ms
 // A card that's waiting for its people. `refusal` says why the last one picked wouldn't do.
 pub data Draft { card: Card, people: List<Person> = [], refusal: Refusal? = none }
 
-// A move takes effect at once, but the stage lingers on it for a moment before people walk on.
-pub data Replay { beat: Beat, course: Course }
+// A move takes effect at once, but the page lingers on it for a moment before people walk on.
+pub data Replay { beat: Beat, scene: Evening }
 
 // A hint has no move if the best ending is out of reach.
 pub data Hint { move: Move? }
 
 pub var gathering_index = 0
-pub var evening = Evening(gatherings.all[0])
+
+// This is a course ahead of the house during a replay, so views are only given `on_stage`.
+var evening = Evening(gatherings.all[0])
 pub var draft: Draft? = none
 pub var hint: Hint? = none
 pub var replay: Replay? = none
@@ -35,7 +36,8 @@ var history = undo.History<Evening>.new()
 live saved = storage.slot("progress", Progress {})
 pub live achieved = @saved.value
 pub live gathering = gatherings.all[@gathering_index]
-pub live on_stage = Party { ..@evening.party, course: @replay?.course else @evening.party.course }
+pub live on_stage = @replay?.scene else @evening
+pub live has_one_move_left = @evening.courses_to_come.is_empty() and not @evening.is_over
 pub live can_undo = @history.can_undo()
 
 // Someone who comes back begins at the first gathering that they haven't yet got right.
@@ -58,13 +60,15 @@ pub fn take_back() {
 
 pub fn ask_for_hint() {
   put_card_back()
+  @replay = none
   @hint = Hint { move: advice.plan(@evening)?.first() }
 }
 
 // Choosing the card that's already chosen puts it back.
 pub fn choose_card(card: Card) {
-  if @draft?.card == card or @evening.refusal(card, []) is not none { return put_card_back() }
+  if @draft?.card == card or @on_stage.refusal(card, []) is not none { return put_card_back() }
   @replay = none
+  if @evening.is_over { return }  // Pip or Vivian has spoken as the next course began.
   @draft = Draft { card }
   if card.move_with([]) is some(move) { play(move) }
 }
@@ -95,21 +99,21 @@ pub fn is_chosen(person: Person) -> Bool { @draft is some(draft) and draft.peopl
 
 fn play(move: Move) {
   tidy_up()
-  course = @evening.party.course
+  scene = @evening.just_after(move) catch _ { panic("the move was checked") }
   @history.record(@evening)
   @evening.play(move) catch _ { panic("the move was checked") }
   if @evening.ending() is some(ending) { remember(Result { gathering: @gathering.title, ending }) }
-  was_toasted = move is :toast(asked) and @evening.announcement?.speaker == asked
-  if move != :wait and not was_toasted { linger(course) }
+  was_toasted = move is :toast(asked) and scene.announcement?.speaker == asked
+  if move != :wait and not was_toasted { linger(scene) }
 }
 
 fn remember(reached: Result) { @saved.change(it => it.record(reached)) }
 
-action linger(course: Course) {
+action linger(scene: Evening) {
   restart if running
 
-  beat = @evening.beats.last() else return
-  @replay = Replay { beat, course }
+  beat = scene.beats.last() else return
+  @replay = Replay { beat, scene }
   await sleep(replay_time)
   @replay = none
 }

@@ -4,11 +4,11 @@ import ./family { Room }
 import ./game
 
 pub view Goals() {
-  live party = game.evening.party
+  live party = game.on_stage.party
 
   <ul class="goals" aria-label="For a perfect toast">
     <Goal words="Everyone knows" is_met={@party.in_the_dark().is_empty()}/>
-    <Goal words="Nobody is slighted" is_met={game.evening.slighted().is_empty()}/>
+    <Goal words="Nobody is slighted" is_met={game.on_stage.slighted().is_empty()}/>
     <Goal
       words="All are in one room"
       is_met={Room.all.any(room => @party.people_in(room) == @party.guests)}

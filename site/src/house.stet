@@ -12,25 +12,25 @@ import ./thoughts { Glimpse }
 pub view House() {
   <section class="stage" aria-label="The house">
     <div class="house">
-      <div class="factory"><rooms.Factory is_sold={game.evening.announcement is not none}/></div>
+      <div class="factory"><rooms.Factory is_sold={game.on_stage.announcement is not none}/></div>
       <div class="room in-kitchen"><rooms.Kitchen/><span>"Kitchen"</span></div>
       <div class="room in-porch"><rooms.Porch/><span>"Porch"</span></div>
       <div class="room in-parlor">
-        tons = game.evening.elephant_tons()
+        tons = game.on_stage.elephant_tons()
         <rooms.Parlor tons={tons}/>
         <span>
           if tons == 0 { "Parlor" } else { "Parlor, with {tons}-ton elephant" }
         </span>
       </div>
-      if game.evening.ending() == :together { <div class="departing"><DepartingElephant/></div> }
-      if not game.evening.is_over { <Goals/> }
-      for person in game.evening.party.guests { <Relative person={person}/> }
+      if game.on_stage.ending() == :together { <div class="departing"><DepartingElephant/></div> }
+      if not game.on_stage.is_over { <Goals/> }
+      for person in game.on_stage.party.guests { <Relative person={person}/> }
     </div>
   </section>
 }
 
 view Relative(person: Person) {
-  live party = game.on_stage
+  live party = game.on_stage.party
   live room = @party.course.room_of(person)
 
   <div
@@ -47,8 +47,8 @@ view Relative(person: Person) {
       if @party.known.knows(person) { <Glimpse thinker={person}/> }
       <Figure
         person={person}
-        mood={staging.mood(game.evening, person)}
-        has_glass={staging.has_glass(game.evening, person)}
+        mood={staging.mood(game.on_stage, person)}
+        has_glass={staging.has_glass(game.on_stage, person)}
       />
       <span class="name">{person.title}</span>
     </button>

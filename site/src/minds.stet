@@ -7,7 +7,7 @@ import ./temperaments
 import ./thoughts { Thoughts }
 
 pub view Minds() {
-  live guests = game.evening.party.guests
+  live guests = game.on_stage.party.guests
   live tab_center = ((@guests.find(game.thinker) else 0) * 100 + 50) / @guests.size
 
   <section class="sheet minds" aria-label="Who knows what" style.--thinker-at="{@tab_center}%">
@@ -30,10 +30,10 @@ pub view Minds() {
 view Temperament(person: Person) {
   <h2>{temperaments.role(person)}</h2>
   <p>{temperaments.habit(person)}</p>
-  if not game.evening.is_over { <Nerve person={person}/> }
-  if game.evening.slighted().has(person) {
+  if not game.on_stage.is_over { <Nerve person={person}/> }
+  if game.on_stage.slighted().has(person) {
     <p class="quirk hurt"><b>"Slighted. "</b>"She was the last to hear."</p>
-  } else if person.is_proud and game.evening.party.known.knows(person) {
+  } else if person.is_proud and game.on_stage.party.known.knows(person) {
     <p class="quirk"><b>"Proud. "</b>"But she wasn’t the last to hear."</p>
   } else if person.is_proud {
     <p class="quirk"><b>"Proud. "</b>"She’ll resent it unless someone hears after her."</p>
@@ -46,7 +46,7 @@ view Temperament(person: Person) {
 }
 
 view Nerve(person: Person) {
-  live outlook = game.evening.party.outlook_of(person)
+  live outlook = game.on_stage.party.outlook_of(person)
 
   <p class="nerve" class.ready={@outlook.is_ready()}>
     <b>{temperaments.state_of_mind(@outlook)}</b>

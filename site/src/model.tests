@@ -129,18 +129,19 @@ fn Model.objection(self, actor: Person, target: Person?, in_reach: [Person]) -> 
   if in_reach.has(other) { none } else { :out_of_reach(other) }
 }
 
-fn Model.play(edit self, move: Move) {
+fn Model.play_within_course(edit self, move: Move) {
   course = copy @course()
   model_move(edit @chains, move, @gathering.guests, course)
   @moves.push(move)
   @note_who_has_heard(2 * @moves.size)
   if move is :toast(asked) and @is_ready(asked) { return @announce(asked) }
   if @blurter() is some(blurter) { return @announce(blurter) }
-  if @moves.size == @gathering.courses.size {
-    @ending = :unspoken
-    return
-  }
+  if @moves.size == @gathering.courses.size { @ending = :unspoken }
+}
 
+fn Model.play(edit self, move: Move) {
+  @play_within_course(move)
+  if @ending is not none { return }
   @course_index += 1
   if @blurter() is some(blurter) { @announce(blurter) }
 }
@@ -212,6 +213,11 @@ fn play_beside_model(gathering: Gathering, edit dice: random.Rng) -> Model {
   while model.ending is none {
     options = every_move.filter(move => model.refusal(move) is none)
     move = options[dice.below(options.size)]
+    paused = game.just_after(move)
+    var paused_model = copy model
+    paused_model.play_within_course(move)
+    expect_same(paused, paused_model)
+
     game.play(move)
     model.play(move)
     expect_same(game, model)

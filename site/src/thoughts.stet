@@ -8,7 +8,7 @@ import ./game
 pub view Glimpse(thinker: Person) {
   <div class="glimpse" aria-hidden="true">
     <span data-tip="{thinker.title} knows"><ElephantMark/></span>
-    for other in game.evening.party.outlook_of(thinker).known_insiders() {
+    for other in game.on_stage.party.outlook_of(thinker).known_insiders() {
       <span data-tip="{thinker.title} knows that {other.title} knows"><Cameo person={other}/></span>
     }
   </div>
@@ -16,10 +16,10 @@ pub view Glimpse(thinker: Person) {
 
 // All three levels, which read as sentences from the outside in.
 pub view Thoughts(thinker: Person) {
-  live insiders = game.evening.party.outlook_of(thinker).known_insiders()
+  live insiders = game.on_stage.party.outlook_of(thinker).known_insiders()
 
   <div class="first">
-    if game.evening.party.known.knows(thinker) {
+    if game.on_stage.party.known.knows(thinker) {
       <p><ElephantMark/><b>"{thinker.title} knows"</b></p>
       if @insiders.is_empty() {
         <p class="musing">"…and can’t tell whether anyone else does."</p>
@@ -42,7 +42,7 @@ view ThoughtAbout(thinker: Person, other: Person) {
     <p><Cameo person={other}/>"that {other.title} knows"</p>
     <ul>
       for third in Person.all {
-        if third == other or not game.evening.party.known.knows_that(thinker, other, third) {
+        if third == other or not game.on_stage.party.known.knows_that(thinker, other, third) {
           continue
         }
         <li class="third" class.fresh={not game.known_before.knows_that(thinker, other, third)}>

@@ -6,7 +6,7 @@ import ./party { Party }
 import ./wording { names }
 
 pub view Timetable() {
-  live now = game.gathering.courses.size - game.evening.courses_to_come.size - 1
+  live now = game.gathering.courses.size - game.on_stage.courses_to_come.size - 1
 
   <ol class="timetable" aria-label="Where everyone will be">
     for at, course in game.gathering.courses key at {
@@ -23,7 +23,7 @@ pub view Timetable() {
 view FloorPlan(course: Course) {
   <div class="plan">
     for room in Room.all {
-      people = Party { ..game.evening.party, course }.people_in(room)
+      people = Party { ..game.on_stage.party, course }.people_in(room)
       label = "{room.title}: {names(people)}"
       <div
         class={room.name}
