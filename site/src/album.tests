@@ -1,4 +1,4 @@
-import test_tabs { css, open_tab }
+import test_tabs { BrowserTab, css, open_tab }
 import ./playing { open_gathering, pick, pick_card, play }
 
 with test_tabs
@@ -82,4 +82,33 @@ test "a damaged save is an empty album" {
   tab.reload()
   tab.click("Gatherings")
   expect tab.is_visible("Endings found: 0 of 7")
+}
+
+// Each gathering's peanuts, read from the open album.
+fn peanuts_shown(tab: BrowserTab) -> List<Int> {
+  List.filled_by(
+    gatherings.all.size,
+    at => tab.count(css(".invitation:nth-child({at + 1}) .earned")),
+  )
+}
+
+test "one unreadable entry costs no other, even after the next ending is saved" {
+  results = [
+    `{"gathering":"Sunday Tea","ending":"together"}`,
+    `{"gathering":"Thin Walls","ending":"pickles"}`,
+    `{"gathering":"Everybody Knows","ending":"left_out"}`,
+  ]
+
+  tab = open_tab("/")
+  tab.store(:local, "progress", `{"results":[` + results.join(",") + "]}")
+  tab.reload()
+  expect tab.is_visible("Now: Sherry")
+  tab.click("Gatherings")
+  expect peanuts_shown(tab) == [3, 0, 1, 0, 0, 0, 0] and tab.is_visible("Endings found: 2 of 7")
+  tab.click("Close")
+
+  play(tab, [:remark(:walter), :remark(:gran), :remark(:felix), :toast(:june)])
+  tab.reload()
+  tab.click("Gatherings")
+  expect peanuts_shown(tab) == [3, 3, 1, 0, 0, 0, 0]
 }
