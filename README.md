@@ -28,6 +28,7 @@ It keeps the endings that you've reached, and each gathering's half-played game.
 - What's kept follows Undo and Restart. A finished game isn't kept, but undoing its last move makes it half played again.
 - A card that's only been picked up isn't kept, nor is a hint.
 - If a kept game can't be read, or has a move that isn't allowed, that gathering begins again, and nothing else is lost.
+- Every ending that can still be read counts, whatever has happened to the rest of the save.
 
 ## The rules that it keeps
 

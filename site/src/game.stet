@@ -33,7 +33,7 @@ pub var thinker = @evening.party.guests[0]
 pub var known_before = @evening.party.known
 var history = undo.History<Evening>.new()
 
-live saved = storage.slot("progress", Progress {})
+live saved = storage.slot("progress", Progress {}, from_text: Progress.from_save)
 pub live achieved = @saved.value
 pub live gathering = gatherings.all[@gathering_index]
 pub live on_stage = @replay?.scene else @evening

@@ -3,12 +3,18 @@ must not panic
 
 import json { Json }
 import ./endings { Ending }
+import ./salvage
 
 pub data Result { gathering: Text, ending: Ending }
 pub data Progress { results: List<Result> = [] }
 
 Result is Json
 pub Progress is Json
+
+// A damaged entry costs no other. This is none if nothing can be read.
+pub fn Progress.from_save(text: Str) -> Progress? {
+  json.try_decode<Progress>(text) else Progress { results: try salvage.entries<Result>(text) }
+}
 
 pub fn Progress.record(edit self, reached: Result) {
   claim @results.has(reached)
