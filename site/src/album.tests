@@ -1,5 +1,4 @@
-import json
-import test_tabs { BrowserTab, css, open_blank_tab, open_tab }
+import test_tabs { BrowserTab, css, open_tab }
 import ./playing { open_gathering, pick, pick_card, play }
 
 with test_tabs
@@ -114,57 +113,12 @@ test "one unreadable entry costs no other, even after the next ending is saved" 
   expect peanuts_shown(tab) == [3, 3, 1, 0, 0, 0, 0]
 }
 
-// A sound entry has the place of its gathering. The others are damaged in their values, their shape
-// or their syntax.
-type Place = Int where 0 <= it < 7
-type Entry = sound(Place, Ending) | cut_short(Place, Ending, u8) | misspelled(Place) | other(u8)
-type Entries = List<Entry> where it.size <= 8
-
-const oddities: List<Text> = [
-  "null",
-  "7",
-  "[]",
-  "",
-  "}]}",
-  `"{"`,
-  `{}`,
-  `{"ending":"scene"}`,
-  `{"gathering":7,"ending":"scene"}`,
-  `{"gathering":"Sunday Tea","ending":{"together":[]}}`,
-]
-
-fn written(entry: Entry) -> Text {
-  match entry {
-    :sound(place, ending) =>
-      json.fill(`{"gathering": ?, "ending": ?}`, gatherings.all[place].title, ending.name)
-    :cut_short(place, ending, size) => {
-      whole = written(:sound(place, ending))
-      whole.first_bytes(Int(size) % whole.size)
-    }
-    :misspelled(place) => written(:sound(place, :together)).replace("together", "togther")
-    :other(which) => oddities[Int(which) % oddities.size]
-  }
-}
-
-test "the album has just the sound entries of a save, whatever is around them" (
-  entries: Entries,
-  is_closed: Bool,
-) {
-  set_time_limit(120s)
-  var peanuts = List.filled(7, 0), seen = Set.of([Ending.unspoken])
-  for entry in entries {
-    :sound(place, ending) = entry else continue
-    peanuts[place] = max(peanuts[place], ending.peanuts)
-    _ = seen.add(ending)
-  }
-
-  text = `{"results":[` + entries.map(written).join(",") + (if is_closed { "]}" } else { "" })
-  tab = open_blank_tab()
-  tab.store(:local, "progress", text)
-  tab.visit("/")
-  open_gathering(tab, "Sunday Tea")
+test "a save that was cut short still has its whole entries" {
+  tab = open_tab("/")
+  tab.store(:local, "progress", `{"results":[{"gathering":"Thin Walls","ending":"blurted"},{"gat`)
+  tab.reload()
   play(tab, [:wait, :wait, :wait, :wait])
   tab.reload()
   tab.click("Gatherings")
-  expect peanuts_shown(tab) == peanuts and tab.is_visible("Endings found: {seen.size} of 7")
+  expect peanuts_shown(tab) == [0, 1, 0, 0, 0, 0, 0] and tab.is_visible("Endings found: 2 of 7")
 }

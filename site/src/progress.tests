@@ -1,0 +1,52 @@
+import ./gatherings
+
+// A sound entry has the place of its gathering. The others are damaged in their values, their shape
+// or their syntax.
+type Place = Int where 0 <= it < 7
+type Entry = sound(Place, Ending) | cut_short(Place, Ending, u8) | misspelled(Place) | other(u8)
+type Entries = List<Entry> where it.size <= 8
+
+const oddities: List<Text> = [
+  "null",
+  "7",
+  "[]",
+  "",
+  "}]}",
+  `"{"`,
+  `{}`,
+  `{"ending":"scene"}`,
+  `{"gathering":7,"ending":"scene"}`,
+  `{"gathering":"Sunday Tea","ending":{"together":[]}}`,
+]
+
+fn written(entry: Entry) -> Text {
+  match entry {
+    :sound(place, ending) =>
+      json.fill(`{"gathering": ?, "ending": ?}`, gatherings.all[place].title, ending.name)
+    :cut_short(place, ending, size) => {
+      whole = written(:sound(place, ending))
+      whole.first_bytes(Int(size) % whole.size)
+    }
+    :misspelled(place) => written(:sound(place, :together)).replace("together", "togther")
+    :other(which) => oddities[Int(which) % oddities.size]
+  }
+}
+
+test "a save gives just its sound entries, whatever is around them" (
+  entries: Entries,
+  is_closed: Bool,
+) {
+  var sound = List<Result>()
+  for entry in entries {
+    :sound(place, ending) = entry else continue
+    sound.push(Result { gathering: gatherings.all[place].title, ending })
+  }
+
+  text = `{"results":[` + entries.map(written).join(",") + (if is_closed { "]}" } else { "" })
+  album = Progress.from_save(text) else Progress {}
+  expect album.results == sound
+}
+
+test "whatever is saved is read back in full" (album: Progress) {
+  expect Progress.from_save(json.encode(album)) == album
+}
