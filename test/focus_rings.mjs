@@ -69,21 +69,57 @@ async function checkFocused(tab, place) {
   const isClear = contrast >= leastContrast;
   console.log(`${isClear ? "ok" : "FAILED"}: ${contrast.toFixed(1)} to 1 on "${name}", ${place}`);
   if (!isClear) process.exitCode = 1;
+  return name;
 }
 
-async function tabTo(tab, name) {
-  for (let presses = 0; presses < 30; presses++) {
+// Presses Tab until it has been everywhere that it goes, which has to include these places.
+async function checkEveryStop(tab, place, expected) {
+  await tab.run(() => { window.visited = new Set() });
+  const names = [];
+  for (let presses = 0; presses < 40; presses++) {
     await tab.pressTab();
-    if (await tab.run(() => document.activeElement.ariaLabel ?? document.activeElement.textContent) === name) return;
+    const isNew = await tab.run(() => {
+      const control = document.activeElement;
+      return control !== document.body && !visited.has(control) && Boolean(visited.add(control));
+    });
+    if (isNew) names.push(await checkFocused(tab, place));
   }
 
-  throw new Error(`Tab never reached ${name}`);
+  const missed = expected.filter(wanted => !names.some(name => name.includes(wanted)));
+  if (missed.length > 0) throw new Error(`Tab never reached ${missed.join(" or ")}, ${place}`);
+}
+
+async function play(tab, card, ...people) {
+  await tab.click(`.move.is-${card}`);
+  for (const person of people) await tab.click(`.relative.of-${person} button`);
 }
 
 await withTab(async tab => {
-  await tab.open(1280, 800);
-  for (const name of ["Hint", "Felix, on the porch"]) {
-    await tabTo(tab, name);
-    await checkFocused(tab, "in Sunday Tea");
+  for (const [width, height] of [[1280, 800], [360, 740]]) {
+    const check = (place, ...expected) => checkEveryStop(tab, `${place} at ${width} pixels`, expected);
+    await tab.open(width, height);
+    await check("in Sunday Tea", "Hint", "Felix, on the porch", "Whisper");
+
+    await tab.click("nav button", "Rules");
+    await check("in the rules", "Close");
+    await tab.click("dialog button", "Close");
+    await tab.click("nav button", "Gatherings");
+    await check("in the album", "Sunday Tea", "The Centenary");
+
+    await tab.click(".invitation", "Vivian Drops In");
+    await play(tab, "wait");
+    await play(tab, "whisper", "walter");
+    await check("with a crowded kitchen and a card picked up", "Undo", "Gran, in the kitchen");
+
+    await tab.click("nav button", "Gatherings");
+    await tab.click(".invitation", "The Centenary");
+    for (let course = 0; course < 5; course++) await play(tab, "wait");
+    await check("with six in the parlor", "Pip, in the parlor");
+
+    await tab.click("nav button", "Gatherings");
+    await tab.click(".invitation", "Sunday Tea");
+    await play(tab, "whisper", "walter", "gran");
+    await play(tab, "toast", "walter");
+    await check("after a toast", "Play it again", "Next: Thin Walls");
   }
 });
