@@ -66,6 +66,7 @@ One rule is checked whenever a gathering is made: it lists no guest twice, and h
 - Someone who knows, and misses the announcement, is still keeping quiet. So some elephant is left.
 - Picking the current gathering in the album goes back to its game, or begins it again if that has ended.
 - After a move, the page stays for 2.4 seconds in the course in which it was made, and shows what it taught. Everything moves on together then, or as soon as you pick a card or ask for a hint.
+- The keyboard's focus ring has a contrast of at least 3 to 1 against what's behind it. In the house it's black on a white band, since no one color would do.
 - A shortcut acts once, however long its key is held.
 
 ## The code

@@ -23,6 +23,10 @@
   background: white;
 }
 
+/* A focus ring is drawn over whatever sticks out of its control, such as a thought bubble. */
+:focus-visible { isolation: isolate }
+:focus-visible > * { z-index: -1 }
+
 /* Each relative has a color, which their clothes, their cameo and their thoughts share. */
 .of-walter { --color: #3f6a99 }
 .of-june { --color: #3d8b70 }

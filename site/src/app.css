@@ -20,6 +20,7 @@ nav { display: flex; flex-wrap: wrap }
 
 .tool { border: 0; background: none; box-shadow: none; color: var(--paper) }
 .tool:hover:enabled { background: #ffffff1f }
+.tool:focus-visible { outline-color: var(--gold) }
 
 main {
   display: grid;

@@ -25,6 +25,10 @@
 .move:disabled { opacity: 0.45; box-shadow: none; cursor: default }
 .move small { color: inherit }
 
+/* The ring is inside the card, clear of its dark edge, its count and its neighbors. */
+.move:focus-visible { outline-offset: -6px }
+.move:focus-visible .left { translate: 0 -0.4rem }
+
 .left {
   position: absolute;
   top: -0.7rem;

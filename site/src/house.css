@@ -81,6 +81,13 @@
   line-height: 1.3;
 }
 
+/* No one color stands out from all of the scenery, so the ring brings its own background. */
+.relative button:focus-visible {
+  outline: 2px solid black;
+  outline-offset: -2px;
+  box-shadow: 0 0 0 4px white, inset 0 0 0 4px white;
+}
+
 .relative button:hover { filter: brightness(1.08) }
 
 .relative .eligible, .relative .eligible:hover {

@@ -5,5 +5,8 @@
   color: var(--ink);
 }
 
+/* One that's long enough to scroll takes the focus, and its ring lies on the dimmed page. */
+.leaflet:focus-visible { outline: 3px solid black; outline-offset: 0; box-shadow: 0 0 0 7px white }
+
 header { display: flex; align-items: center; justify-content: space-between }
 h2 { margin: 0; font-size: 1.6rem }

@@ -23,6 +23,8 @@
 }
 
 .minds :global([role="tab"][aria-selected="true"]) { background: var(--ink); color: var(--paper) }
+.minds :global([role="tab"]:focus-visible) { outline-color: var(--gold); outline-offset: -5px }
+.minds :global([role="tabpanel"]:focus-visible) { outline-offset: 4px }
 
 h2 { margin: 0.9rem 0 0; font-size: 1rem }
 p { margin: 0.35rem 0 0; font-size: 0.95rem; line-height: 1.35 }

@@ -10,12 +10,12 @@ const types = { ".html": "text/html", ".js": "text/javascript", ".css": "text/cs
 
 function serveSite() {
   return createServer((request, response) => {
-    const path = new URL(request.url, process.env.URL).pathname;
+    const path = new URL(request.url, "http://127.0.0.1").pathname;
     const file = join(process.env.SITE, path === "/" ? "index.html" : path);
     if (!existsSync(file)) return response.writeHead(404).end();
     response.writeHead(200, { "content-type": types[extname(file)] ?? "application/octet-stream" });
     response.end(readFileSync(file));
-  }).listen(process.env.PORT, "127.0.0.1");
+  }).listen(0, "127.0.0.1");
 }
 
 // Returns a function that sends a DevTools command. Messages on the pipes end with a zero byte.
@@ -37,10 +37,15 @@ function connect(browser) {
 
 export async function withTab(steps) {
   const server = serveSite();
+  await once(server, "listening");
+  const origin = `http://127.0.0.1:${server.address().port}`;
   const profile = mkdtempSync(join(tmpdir(), "elephant-"));
+
+  // A phone's scrollbars take no room, and these would.
+  const flags = ["--headless", "--no-sandbox", "--hide-scrollbars", "--remote-debugging-pipe"];
   const browser = spawn(
     process.env.CHROME_PATH ?? "chromium",
-    ["--headless", "--no-sandbox", "--remote-debugging-pipe", `--user-data-dir=${profile}`],
+    [...flags, `--user-data-dir=${profile}`],
     { stdio: ["ignore", "ignore", "ignore", "pipe", "pipe"], timeout: 300_000 },
   );
   const closed = once(browser, "close");
@@ -65,8 +70,8 @@ export async function withTab(steps) {
     async function open(width, height) {
       await send("Emulation.setDeviceMetricsOverride", { width, height, deviceScaleFactor: 1, mobile: false });
       await send("Emulation.setEmulatedMedia", { features: [{ name: "prefers-reduced-motion", value: "reduce" }] });
-      await send("Storage.clearDataForOrigin", { origin: process.env.URL, storageTypes: "local_storage" });
-      await send("Page.navigate", { url: process.env.URL });
+      await send("Storage.clearDataForOrigin", { origin, storageTypes: "local_storage" });
+      await send("Page.navigate", { url: origin });
       await run(async () => {
         while (!document.querySelector(".relative")) await new Promise(requestAnimationFrame);
       });
