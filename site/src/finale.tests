@@ -1,5 +1,5 @@
 import test_tabs { css, open_tab }
-import ./playing { play }
+import ./playing { open_gathering, play }
 
 with test_tabs
 
@@ -40,4 +40,13 @@ test "a game can be finished when there's no room to save it" {
   tab.set_storage_full(true)
   play(tab, [:whisper(:walter, :gran), :toast(:walter)])
   expect tab.texts(css(".finale h2")) == ["What Did I Miss?"]
+}
+
+test "The Scene doesn't say that nobody came to Vivian when Walter just did" {
+  tab = open_tab("/")
+  open_gathering(tab, "Vivian Drops In")
+  play(tab, [:whisper(:walter, :felix), :remark(:felix), :glance(:walter, :vivian)])
+  expect tab.texts(css(".epilogue")) == [
+    "Vivian has worked out that others knew, and that nobody has taken her into their confidence. She gives the performance of her career, with props.",
+  ]
 }
