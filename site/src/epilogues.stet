@@ -11,8 +11,8 @@ pub fn epilogue(evening: Evening) -> Text {
   speaker = made.speaker.title
   match evening.ending() {
     :scene => """
-      Vivian has worked out who knew, and that none of them came to her. She gives the performance
-      of her career, with props.
+      Vivian has worked out that others knew, and that nobody has taken her into their confidence.
+      She gives the performance of her career, with props.
       """
     :blurted => """
       So many people know that Pip decides it can’t be a secret. The grown-ups, who were all just

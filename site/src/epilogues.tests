@@ -1,6 +1,5 @@
 import random
 import ./advice
-import ./family { Person }
 import ./samples { made_up_gathering }
 
 // These only add color.
@@ -27,14 +26,9 @@ fn is_borne_out(sentence: Str, game: Evening) -> Bool {
   was_confided_in = game.beats.any(
     beat => beat.exchange.circle.size == 2 and beat.exchange.circle.has(made.speaker)
   )
-  was_approached = game.beats.any(beat => beat.move.people().get(1) == made.speaker)
   speaker = made.speaker.title
 
   meanings: List<(Text, Bool)> = [
-    (
-      "{speaker} has worked out who knew, and that none of them came to her.",
-      others_who_knew >= 2 and not was_approached,
-    ),
     (
       "{speaker} has worked out that others knew, and that nobody has taken her into their confidence.",
       others_who_knew >= 2 and not was_confided_in,
