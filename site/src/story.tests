@@ -1,6 +1,9 @@
+import random
+import ./advice
 import ./epilogues
 import ./family { Course }
 import ./gatherings { Gathering }
+import ./samples { made_up_gathering }
 
 // The diary puts each paragraph under the course that has the same place in the timetable.
 
@@ -30,4 +33,38 @@ test "an outburst as Pie begins has an entry of its own, under Pie" {
     "June gives Vivian a meaningful look. Vivian understands it, but June can’t be sure of that.",
     "Vivian can hold it in no longer.",
   ]
+}
+
+test "each course's entry tells the move and the announcement that were made in it, and no other" {
+  set_time_limit(120s)
+  var dice = random.new(1), late_speakers = Set<Person>()
+  for _ in 0..2000 {
+    gathering = made_up_gathering(edit dice)
+    var game = Evening(gathering)
+    while not game.is_over {
+      options = advice.legal_moves(game)
+      game.play(options[dice.below(options.size)])
+    }
+
+    last_course = gathering.courses.size - game.courses_to_come.size - 1
+    entries = so_far(game)
+    expect entries.size == last_course + 1
+    for course, entry in entries {
+      speaker = if course == last_course { game.announcement?.speaker } else { none }
+      told = game.beats.get(course).map(beat => narrate(beat))
+      match (told, speaker) {
+        (some(move), none) => expect entry == move
+        (some(move), some(who)) if who is :pip | :vivian =>
+          expect entry == "{move} Then {who.title} can hold it in no longer."
+        (some(_), some(who)) => expect entry == "{who.title} taps a glass, and says it out loud."
+        (none, some(who)) => {
+          expect entry == "{who.title} can hold it in no longer."
+          _ = late_speakers.add(who)
+        }
+        (none, none) => panic("a course had neither a move nor an outburst")
+      }
+    }
+  }
+
+  expect late_speakers == Set.of([Person.pip, :vivian])
 }
