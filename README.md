@@ -63,6 +63,7 @@ One rule is checked whenever a gathering is made: it lists no guest twice, and h
 - An ally is someone who, as you know, knows that you know.
 - Gran and Vivian resent really being last, since the family compares notes afterward. A tie for last place counts, but someone who arrives knowing is never last.
 - Pip and Vivian speak unasked, as soon as they're ready and have company. If both are ready, the one who's first on the guest list speaks. Any announcement ends the evening.
+- An outburst straight after a move is in that move's entry in the diary. One that comes as a course begins has its own entry, under that course.
 - Someone who knows, and misses the announcement, is still keeping quiet. So some elephant is left.
 - Picking the current gathering in the album goes back to its game, or begins it again if that has ended.
 - After a move, the page stays for 2.4 seconds in the course in which it was made, and shows what it taught. Everything moves on together then, or as soon as you pick a card or ask for a hint.

@@ -14,6 +14,8 @@ pub data Beat { move: Move, exchange: Exchange, newcomers: List<Person> }
 pub type Evening {
   pub readonly party: Party,
   pub readonly hand: List<Card>,
+  // The place of the current course in the timetable, from 0.
+  pub readonly course_index: Int = 0,
   pub readonly courses_to_come: List<Course>,
   pub readonly beats: List<Beat> = [],
   pub readonly announcement: Announcement? = none,
@@ -22,6 +24,7 @@ pub type Evening {
   history: ProofOnly<List<Knowledge>>,
 }
   claim @history.size == @beats.size + 1
+  claim 0 <= @course_index <= @beats.size
   claim if @announcement is none { identical(@party.known, @in_private()) }
   // An announcement informs exactly the people in the room, and only about each other.
   claim every a: Person, b: Person, c: Person {
@@ -63,6 +66,10 @@ pub type Evening {
   }
   // Nobody forgets anything.
   claim every method { @party.known.includes(old @party.known) }
+  // The count of courses goes up just as the ones to come run down.
+  claim every method {
+    @course_index + @courses_to_come.size == old @course_index + old @courses_to_come.size
+  }
 
 pub fn Evening.new(gathering: Gathering) -> Evening {
   // The insiders arrive knowing the secret, and nobody knows anything about anybody else.
@@ -70,7 +77,7 @@ pub fn Evening.new(gathering: Gathering) -> Evening {
     result.party.known.knows_that(a, b, c) == (gathering.insiders.has(a) and b == a and c == a)
   }
 
-  claim not result.is_over and result.beats.is_empty()
+  claim not result.is_over and result.beats.is_empty() and result.course_index == 0
   claim result.party.guests == gathering.guests and result.hand == gathering.hand
   claim [result.party.course] + result.courses_to_come == gathering.courses
 
@@ -172,6 +179,7 @@ pub fn Evening.just_after(self, move: Move) -> Evening {
   claim succeeds == @allows(move)
   claim if succeeds {
     result.party.is_seated_like(@party)
+      and result.course_index == @course_index
       and identical(result.courses_to_come, @courses_to_come)
       and result.has_recorded(self, move)
       and result.has_spent(@hand, move.card())
@@ -240,6 +248,7 @@ fn act_out(edit party: Party, move: Move) -> Beat {
 
 fn Evening.serve_next_course(edit self) {
   require not @is_over
+  proved require @course_index < @beats.size
   claim @has_same_past(old self) and @has_moved_on_from(old @courses_to_come)
   claim every p: Person {
     @heard_announcement(p) or @party.known.agrees_with(old @party.known, p)
@@ -251,6 +260,7 @@ fn Evening.serve_next_course(edit self) {
   }
 
   @party.course = @courses_to_come.remove(0)
+  @course_index += 1
 
   // Someone who was bursting with it in an empty room may have company now.
   @let_someone_speak(none)

@@ -198,7 +198,7 @@ fn expect_same(game: Evening, model: Model) {
     expect game.refusal(move.card(), move.people()) == model.refusal(move)
   }
 
-  expect game.party.course == model.course()
+  expect game.party.course == model.course() and game.course_index == model.course_index
   expect game.beats.map(beat => beat.move) == model.moves
   expect game.announcement == model.announcement
   expect game.slighted() == model.slighted()

@@ -3,10 +3,14 @@ import ./evening { Beat, Evening }
 import ./family { Person }
 import ./wording { names, they }
 
-// A paragraph for each move so far.
+// A paragraph for each course in which something has happened.
 pub fn so_far(evening: Evening) -> List<Text> {
   var paragraphs = evening.beats.map(beat => narrate(beat))
   made = evening.announcement else return paragraphs
+  if evening.course_index == paragraphs.size {
+    return paragraphs + ["{made.speaker.title} can hold it in no longer."]
+  }
+
   edit last = paragraphs[paragraphs.size - 1]
   if made.speaker.is_impulsive {
     last += " Then {made.speaker.title} can hold it in no longer."

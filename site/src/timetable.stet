@@ -6,7 +6,7 @@ import ./party { Party }
 import ./wording { names }
 
 pub view Timetable() {
-  live now = game.gathering.courses.size - game.on_stage.courses_to_come.size - 1
+  live now = game.on_stage.course_index
 
   <ol class="timetable" aria-label="Where everyone will be">
     for at, course in game.gathering.courses key at {
