@@ -11,9 +11,13 @@ pub data Progress { results: List<Result> = [] }
 Result is Json
 pub Progress is Json
 
-// A damaged entry costs no other. This is none if nothing can be read.
+// A damaged entry costs no other. This is none if no entry can be read.
 pub fn Progress.from_save(text: Str) -> Progress? {
-  json.try_decode<Progress>(text) else Progress { results: try salvage.entries<Result>(text) }
+  if json.try_decode<Progress>(text) is some(whole) and not whole.results.is_empty() {
+    return whole
+  }
+
+  Progress { results: try salvage.entries<Result>(text) }
 }
 
 pub fn Progress.record(edit self, reached: Result) {
