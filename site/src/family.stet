@@ -1,6 +1,8 @@
 // The Pembertons, and the rooms of their house.
 must not panic
 
+import json { Json }
+
 pub const family_size = 6
 
 // A proud relative resents hearing last. A gossip can't whisper without saying who else knows.
@@ -13,6 +15,8 @@ pub table Person | title: Str | is_proud: Bool | is_gossip: Bool | is_impulsive:
   vivian         | "Vivian"   | true           | false           | true
   pip            | "Pip"      | false          | false           | true
 }
+
+pub Person is Json
 
 expect Person.all.size == family_size
 

@@ -1,6 +1,7 @@
 // What the player can ask for, and why it may be refused.
 must not panic
 
+import json { Json }
 import ./family { Person }
 import ./party { Party }
 
@@ -18,6 +19,8 @@ pub type Move =
   | remark(Person)
   | toast(Person)
   | wait
+
+pub Move is Json
 
 pub table Move.card(self) -> Card {
   :whisper(_, _) => :whisper

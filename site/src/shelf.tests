@@ -1,0 +1,63 @@
+import random
+import ./advice
+import ./gatherings
+import ./samples { made_up_gathering }
+
+fn after_a_reload(shelf: Shelf) -> Shelf {
+  Shelf.from_save(json.encode(shelf)) else panic("a sound save couldn't be read")
+}
+
+fn expect_same(found: [Evening], wanted: [Evening]) {
+  expect found.size == wanted.size
+  for at, position in found {
+    other = wanted[at]
+    expect position.party == other.party and position.hand == other.hand
+    expect position.beats == other.beats and position.courses_to_come == other.courses_to_come
+    expect not position.is_over
+  }
+}
+
+test "every position of a game comes back, until the game is finished" (seed: u64) {
+  var dice = random.new(seed), shelf = Shelf {}
+  gathering = made_up_gathering(edit dice)
+  var game = Evening(gathering), reached = List<Evening>()
+  while not game.is_over {
+    reached.push(game)
+    shelf.keep(gathering.title, game)
+    expect_same(after_a_reload(shelf).positions(gathering), reached)
+    options = advice.legal_moves(game)
+    game.play(options[dice.below(options.size)])
+  }
+
+  shelf.keep(gathering.title, game)
+  expect shelf == Shelf {}
+}
+
+test "a game with a move that isn't allowed, or one that ends the evening, begins again" {
+  tea = gatherings.all[0]
+  moves: List<Move> = each(
+    [:whisper(:june, :gran)],
+    [:whisper(:walter, :gran), :remark(:walter)],
+    [:whisper(:walter, :gran), :toast(:walter)],
+    [:wait, :wait, :wait, :wait, :wait],
+  )
+  shelf = Shelf { games: [KeptGame { gathering: tea.title, moves }] }
+  expect_same(shelf.positions(tea), [Evening(tea)])
+}
+
+test "damage to any one letter of a kept game costs no other game" {
+  first = KeptGame { gathering: "Sunday Tea", moves: [:whisper(:walter, :gran), :wait] }
+  damaged = KeptGame { gathering: "Thin Walls", moves: [:remark(:walter), :wait] }
+  last = KeptGame { gathering: "The Centenary", moves: [:wait, :glance(:walter, :june)] }
+  (before, middle) = (`{"games":[` + json.encode(first) + ",", json.encode(damaged))
+  after = "," + json.encode(last) + "]}"
+  for at in 0..middle.size {
+    for letter in ["", "x", `"`, `{`, "}", "]"] {
+      text = before + middle[..at] + letter + middle[at + 1..] + after
+      shelf = Shelf.from_save(text) else Shelf {}
+      expect shelf.moves_in(first.gathering) == first.moves
+      expect shelf.moves_in(last.gathering) == last.moves
+      expect [damaged.moves, []].has(shelf.moves_in(damaged.gathering))
+    }
+  }
+}
