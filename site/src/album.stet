@@ -12,7 +12,7 @@ pub view Album(on.close) {
 
   fn open(index: Int) {
     is_under_way = index == game.gathering_index and not game.on_stage.is_over
-    if not is_under_way { game.start(index) }
+    if not is_under_way { game.open(index) }
     on.close()
   }
 

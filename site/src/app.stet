@@ -58,7 +58,7 @@ view Toolbar() {
     <button class="tool" disabled={not game.can_undo} on.click={game.take_back()}>
       <Icon name={icons.undo_2}/>"Undo"
     </button>
-    <button class="tool" disabled={not game.can_undo} on.click={game.start(game.gathering_index)}>
+    <button class="tool" disabled={not game.can_undo} on.click={game.start_again()}>
       <Icon name={icons.rotate_ccw}/>"Restart"
     </button>
     <button class="tool" on.click={@shows_album = true}>

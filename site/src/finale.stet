@@ -9,11 +9,11 @@ pub view Finale(ending: Ending) {
     <h2>{ending.title}<Peanuts count={ending.peanuts}/></h2>
     <p class="epilogue">{epilogues.epilogue(game.on_stage)}</p>
     <div class="row">
-      <button class.primary={ending != :together} on.click={game.start(game.gathering_index)}>
+      <button class.primary={ending != :together} on.click={game.start_again()}>
         "Play it again"
       </button>
       if gatherings.all.get(game.gathering_index + 1) is some(next) {
-        <button class.primary={ending == :together} on.click={game.start(game.gathering_index + 1)}>
+        <button class.primary={ending == :together} on.click={game.open(game.gathering_index + 1)}>
           "Next: {next.title}"
         </button>
       }

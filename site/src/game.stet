@@ -8,6 +8,7 @@ import ./family { Person }
 import ./gatherings
 import ./moves { Card, Move, Refusal }
 import ./progress { Progress, Result }
+import ./shelf { Shelf }
 
 const replay_time = 2400ms
 
@@ -34,6 +35,7 @@ pub var known_before = @evening.party.known
 var history = undo.History<Evening>.new()
 
 live saved = storage.slot("progress", Progress {}, from_text: Progress.from_save)
+live kept = storage.slot("games", Shelf {}, from_text: Shelf.from_save)
 pub live achieved = @saved.value
 pub live gathering = gatherings.all[@gathering_index]
 pub live on_stage = @replay?.scene else @evening
@@ -42,19 +44,31 @@ pub live can_undo = @history.can_undo()
 
 // Someone who comes back begins at the first gathering that they haven't yet got right.
 task resume {
-  start(gatherings.all.find_where(it => @achieved.peanuts(it.title) < most_peanuts) else 0)
+  open(gatherings.all.find_where(it => @achieved.peanuts(it.title) < most_peanuts) else 0)
 }
 
-pub fn start(index: Int) {
+// Brings back a gathering's half-played game, or else begins it.
+pub fn open(index: Int) {
   @gathering_index = index
-  @evening = Evening(gatherings.all[index])
-  @thinker = gatherings.all[index].insiders[0]
+  set_out(@kept.value.positions(@gathering))
+}
+
+pub fn start_again() {
+  set_out([Evening(@gathering)])
+  keep_game()
+}
+
+// Play goes on from the last position, and Undo leads back through the others.
+fn set_out(positions: [Evening]) {
+  @evening = positions[positions.size - 1]
+  @thinker = @gathering.insiders[0]
   @history.clear()
+  for earlier in positions[..positions.size - 1] { @history.record(earlier) }
   tidy_up()
 }
 
 pub fn take_back() {
-  @history.undo(edit @evening)
+  if @history.undo(edit @evening) { keep_game() }
   tidy_up()
 }
 
@@ -102,9 +116,15 @@ fn play(move: Move) {
   scene = @evening.just_after(move) catch _ { panic("the move was checked") }
   @history.record(@evening)
   @evening.play(move) catch _ { panic("the move was checked") }
+  keep_game()
   if @evening.ending() is some(ending) { remember(Result { gathering: @gathering.title, ending }) }
   was_toasted = move is :toast(asked) and scene.announcement?.speaker == asked
   if move != :wait and not was_toasted { linger(scene) }
+}
+
+fn keep_game() {
+  (title, now) = (copy @gathering.title, copy @evening)
+  @kept.change(it => it.keep(title, now))
 }
 
 fn remember(reached: Result) { @saved.change(it => it.record(reached)) }
