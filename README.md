@@ -65,6 +65,8 @@ One rule is checked whenever a gathering is made: it lists no guest twice, and h
 - Pip and Vivian speak unasked, as soon as they're ready and have company. If both are ready, the one who's first on the guest list speaks. Any announcement ends the evening.
 - An outburst straight after a move is in that move's entry in the diary. One that comes as a course begins has its own entry, under that course.
 - Someone who knows, and misses the announcement, is still keeping quiet. So some elephant is left.
+- A game that's brought back opens with the first insider's thoughts in the panel, and with none of them marked as new.
+- Each tab reloads to its own gathering, and a new tab goes by the last one that any tab opened. If two tabs play the same gathering, the one that last moved, undid or restarted decides what's kept.
 - Picking the current gathering in the album goes back to its game, or begins it again if that has ended.
 - After a move, the page stays for 2.4 seconds in the course in which it was made, and shows what it taught. Everything moves on together then, or as soon as you pick a card or ask for a hint.
 - The keyboard's focus ring has a contrast of at least 3 to 1 against what's behind it. In the house it's black on a white band, since no one color would do.

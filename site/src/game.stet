@@ -36,20 +36,31 @@ var history = undo.History<Evening>.new()
 
 live saved = storage.slot("progress", Progress {}, from_text: Progress.from_save)
 live kept = storage.slot("games", Shelf {}, from_text: Shelf.from_save)
+
+// The title of the gathering that's on screen. A new tab goes by the last that any tab opened.
+live opened_here = storage.slot("opened", "", area: :session, shows_notice: false)
+live opened_last = storage.slot("opened_last", "", shows_notice: false)
+
 pub live achieved = @saved.value
 pub live gathering = gatherings.all[@gathering_index]
 pub live on_stage = @replay?.scene else @evening
 pub live has_one_move_left = @evening.courses_to_come.is_empty() and not @evening.is_over
 pub live can_undo = @history.can_undo()
 
-// Someone who comes back begins at the first gathering that they haven't yet got right.
+// Someone who comes back goes on with the game that they had on screen. If that wasn't half played,
+// they begin at the first gathering that they haven't yet got right.
 task resume {
-  open(gatherings.all.find_where(it => @achieved.peanuts(it.title) < most_peanuts) else 0)
+  left_at = @opened_here.found else @opened_last.value
+  half_played = gatherings.all.find_where(it => it.title == left_at and @kept.value.positions(it).size > 1)
+  not_yet_won = gatherings.all.find_where(it => @achieved.peanuts(it.title) < most_peanuts)
+  open(half_played else not_yet_won else 0)
 }
 
 // Brings back a gathering's half-played game, or else begins it.
 pub fn open(index: Int) {
   @gathering_index = index
+  @opened_here.set(@gathering.title)
+  @opened_last.set(@gathering.title)
   set_out(@kept.value.positions(@gathering))
 }
 

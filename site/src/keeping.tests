@@ -1,10 +1,59 @@
-import test_tabs { BrowserTab, css, open_tab }
+import random
+import test_tabs { BrowserTab, css, open_tab, role, wait }
+import ./advice
+import ./evening { Evening }
+import ./family { Person }
+import ./gatherings
 import ./playing { open_gathering, pick, pick_card, play }
 
 with test_tabs
 
 fn expect_position(tab: BrowserTab, course: Str, tons: Int) {
   expect tab.is_visible("Now: {course}") and tab.is_visible("Parlor, with {tons}-ton elephant")
+}
+
+test "a reload brings back the game, its diary and every step of Undo" {
+  tab = open_tab("/")
+  open_gathering(tab, "The Centenary")
+  play(tab, [:whisper(:walter, :june), :remark(:june)])
+  tab.reload()
+  expect tab.has_text(css(".intro"), "The Centenary.")
+  expect_position(tab, "Goose", 5)
+  expect tab.texts(css(".move .left")) == ["1 left", "2 left", "0 left"]
+  expect tab.count(css(".diary li")) == 2
+  tab.click("Undo")
+  expect_position(tab, "Gherkins", 2)
+  tab.reload()
+  expect_position(tab, "Gherkins", 2)
+  tab.click("Undo")
+  expect_position(tab, "Arrivals", 1)
+  expect tab.is_disabled("Undo")
+}
+
+test "a finished game isn't kept, unless its last move is undone" {
+  tab = open_tab("/")
+  play(tab, [:whisper(:walter, :gran), :whisper(:walter, :june), :toast(:walter)])
+  is_undone = each(true, false)
+  if is_undone { tab.click("Undo") }
+  tab.reload()
+  expect tab.is_visible(if is_undone { "Now: Scones" } else { "Now: Sherry" })
+  tab.click("Gatherings")
+  expect tab.count(css(".invitation:first-child .earned")) == 3
+  tab.click(css(".invitation:first-child"))
+  expect tab.is_visible(if is_undone { "Now: Scones" } else { "Now: Coats off" })
+}
+
+test "each tab reloads to its own gathering, and a new one goes to the last that was opened" {
+  (first, second) = (open_tab("/"), open_tab("/"))
+  open_gathering(first, "Thin Walls")
+  play(first, [:remark(:walter)])
+  open_gathering(second, "The Centenary")
+  play(second, [:wait])
+  expect_position(open_tab("/"), "Gherkins", 1)
+  first.reload()
+  expect_position(first, "Soup", 3)
+  second.reload()
+  expect_position(second, "Gherkins", 1)
 }
 
 test "each gathering keeps its own game, and Restart clears only one" {
@@ -98,4 +147,86 @@ test "a tab that makes no move in a gathering leaves another tab's game of it al
   play(first, [:wait])
   open_gathering(first, "Thin Walls")
   expect_position(first, "Soup", 3)
+}
+
+// What the page shows with each guest's thoughts open in turn.
+fn whole_picture(tab: BrowserTab, guests: [Person]) -> List<Text> {
+  wait(3s)
+  var screens = List<Text>()
+  for guest in guests {
+    tab.click(role(:tab, guest.title))
+    screens.push(tab.screen())
+  }
+
+  screens
+}
+
+test "a game comes back exactly as it was left, down to every thought and every step of Undo" {
+  set_time_limit(120s)
+  index = each(0..gatherings.all.size)
+  gathering = gatherings.all[index]
+  winning = advice.plan(Evening(gathering)) else panic("there's no way to win")
+  tab = open_tab("/")
+  open_gathering(tab, gathering.title)
+  var pictures: List<List<Text>> = [whole_picture(tab, gathering.guests)]
+  for move in winning[..winning.size - 1] {
+    play(tab, [move])
+    pictures.push(whole_picture(tab, gathering.guests))
+  }
+
+  open_gathering(tab, gatherings.all[(index + 1) % gatherings.all.size].title)
+  play(tab, [:wait])
+  open_gathering(tab, gathering.title)
+  for moves_made, picture in reverse pictures {
+    if moves_made % 2 == 1 { tab.reload() }
+    expect whole_picture(tab, gathering.guests) == picture
+    if moves_made > 0 { tab.click("Undo") }
+  }
+}
+
+// The model has each gathering's moves, and knows nothing of how they're saved.
+test "any run of moves, Undo, Restart, the album and reloads leaves each game where it should be" {
+  set_time_limit(120s)
+  var dice = random.new(each(u64(1), 2, 3, 4)), on_screen = 0
+  var games = gatherings.all.map(gathering => List.filled(1, Evening(gathering)))
+  var peanuts = List.filled(games.size, 0)
+  tab = open_tab("/")
+  for _ in 0..60 {
+    now = copy games[on_screen][games[on_screen].size - 1]
+    was_begun = games[on_screen].size > 1
+    match dice.below(10) {
+      0 if was_begun => {
+        tab.click("Restart")
+        games[on_screen].truncate(1)
+      }
+      1 if was_begun => {
+        tab.click("Undo")
+        _ = games[on_screen].pop()
+      }
+      2 | 3 => {
+        if now.is_over { games[on_screen].truncate(1) }
+        on_screen = dice.below(3)
+        open_gathering(tab, gatherings.all[on_screen].title)
+      }
+      4 | 5 => {
+        if now.is_over { games[on_screen].truncate(1) }
+        if games[on_screen].size == 1 { on_screen = peanuts.find_where(it => it < 3) else 0 }
+        tab.reload()
+      }
+      _ if not now.is_over => {
+        move = advice.plan(now)?.first() else :wait
+        var next = copy now
+        next.play(move)
+        play(tab, [move])
+        peanuts[on_screen] = max(peanuts[on_screen], next.ending()?.peanuts else 0)
+        games[on_screen].push(next)
+      }
+      else => continue
+    }
+
+    wait(3s)
+    wanted = games[on_screen][games[on_screen].size - 1]
+    expect tab.is_visible("Now: {wanted.party.course.title}")
+    expect tab.count(css(".diary li")) == wanted.beats.size
+  }
 }
