@@ -47,7 +47,12 @@ pub fn Shelf.positions(self, gathering: Gathering) -> List<Evening> {
 
   var evening = Evening(gathering)
   var reached: List<Evening> = [copy evening]
-  for move in @moves_in(gathering.title) {
+  for made, move in @moves_in(gathering.title) {
+    invariant reached.size == made + 1 and evening.beats.map(it => it.move) == kept[..made]
+    invariant every at in 0..reached.size {
+      not reached[at].is_over and reached[at].beats.map(it => it.move) == kept[..at]
+    }
+
     evening.play(move) catch _ { return [Evening(gathering)] }
     if evening.is_over { return [Evening(gathering)] }
     reached.push(evening)
