@@ -63,3 +63,9 @@ test "damage to any one letter outside an entry costs nothing" {
     }
   }
 }
+
+test "an entry is found among half a million nested braces" {
+  text = `{"a":`.repeat(500_000) + written(:sound(1, :bombshell)) + "}".repeat(500_000)
+  expect Progress.from_save(text)?.results
+    == [Result { gathering: "Thin Walls", ending: :bombshell }]
+}
