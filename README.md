@@ -5,6 +5,7 @@ Pemberton's Pickles is being sold. Half the family knows, nobody will say so, an
     stet run --watch    # serves it at http://127.0.0.1:8080
     stet prove          # proves the claims
     stet test           # runs the tests, some of which need Chromium
+    stet test --scripts # also measures the focus ring in the built site
 
 It's a page of HTML and SVG, written in Stet. Stet's pages are experimental, and this one has been tried only in Chromium.
 
@@ -32,7 +33,7 @@ It keeps the endings that you've reached, and each gathering's half-played game.
 
 ## The rules that it keeps
 
-These are proved, for any gathering and any moves, up to `Evening.play` and `Evening.ending`, which the page calls.
+These are proved, for any gathering and any moves, up to the methods of `Evening`, `Progress` and `Shelf` that the page calls.
 
 - **A private exchange changes only what its participants and witnesses know,** three levels deep. Each move teaches all that its rule says, and nothing more.
   - A whisper makes allies of the pair, and of nobody else. Those in the room who already know see both take it in, and aren't seen. Only Felix passes on names, and only to his listener.
@@ -46,7 +47,9 @@ These are proved, for any gathering and any moves, up to `Evening.play` and `Eve
 - **The best ending is given just for a toast to every guest, when all of them knew beforehand and nobody proud heard last.** Each other ending is given just for its own cause. Who was absent, who was unprepared and who heard last are all as they really were, by what people knew after each move.
 - **The elephant weighs a ton for each guest who knows,** and once the news is out, for each of those who missed it. Each ton has a larger size than the one before.
 - **Recording an ending loses none and adds no other,** and a gathering's peanuts are the most that it has earned. Only the best ending earns all three.
-- **The rules never panic,** from starting an evening to recording its ending.
+- **The pause after a move is in the course in which it was made,** with everyone where they were, the card spent and just what the move taught, unless it also brought the news out.
+- **Keeping a game keeps just its moves,** or none if it's finished, and changes no other gathering's. A game that's brought back has all of its kept moves, in order, or none of them, and is never a finished one. That a sound game does come back is only tested.
+- **The rules never panic,** from starting an evening to recording its ending, or on reading a damaged save.
 
 The proofs stop at the rules. They say nothing of what the page draws, or that a click makes the move that was meant. They don't rule out a panic in the page's own code or in the search for hints. Their words are the code's own one-line definitions of knowing, of sharing a room and of hearing the announcement (`knows_that`, `is_with` and `heard_announcement`), which the model below checks.
 
@@ -54,7 +57,11 @@ These are only tested.
 
 - Which reason is given for a refusal, and who speaks if two could. Whole games are compared with a separate plain model, which works out every thought, refusal, speaker and ending for itself. They're played in the seven gatherings and in thousands of made-up ones, which reach every ending, and in which Pip and Vivian each speak as a course begins.
 - The hints. At every position of all seven gatherings, and of some hundreds of short made-up ones, a hint's plan really wins, and a hint gives up only when there's no way to win. Every gathering can be won by following them.
-- All that the page draws and says, including whom the diary names as witnesses, the keyboard, the phone's layout, Undo and saving. Every thought bubble is read back through a won game of each gathering, and again as it's undone. The warnings about who'll be slighted are compared with how a game of each gathering comes out, and every face in the timetables is measured at four sizes of screen.
+- Saving and coming back. Made-up games are written, read and compared at every position. On the page, a game of each gathering is read back with every guest's thoughts at every step of Undo, and random runs of moves, Undo, Restart, the album and reloads are compared with a model. Saves are drawn with entries that are misspelled, misshapen or cut short.
+- That the timetable, goals, glasses, faces and panel agree with the house as it's drawn, in each pause and after it, through two games of each gathering.
+- The words of the endings, and the course that each of the diary's entries is under, in thousands of made-up games.
+- The focus ring, which is photographed at every stop of the Tab key on six screens, at the size of a desktop and of a phone.
+- All else that the page draws and says, including whom the diary names as witnesses, the keyboard, the phone's layout and Undo. Every thought bubble is read back through a won game of each gathering, and again as it's undone. The warnings about who'll be slighted are compared with how a game of each gathering comes out, and every face in the timetables is measured at four sizes of screen.
 
 One rule is checked whenever a gathering is made: it lists no guest twice, and has insiders, who are all guests.
 
@@ -74,6 +81,6 @@ One rule is checked whenever a gathering is made: it lists no guest twice, and h
 
 ## The code
 
-It's all in site/src. The rules have no vars or views, and read best in this order: `family`, `knowledge`, `nerve`, `party`, `moves`, `endings` and `evening`. `gatherings` has the puzzles, and `advice` searches them for hints. `game` has the page's state, and `app` puts the views together.
+It's all in site/src. The rules have no vars or views, and read best in this order: `family`, `knowledge`, `nerve`, `party`, `moves`, `endings` and `evening`. `gatherings` has the puzzles, and `advice` searches them for hints. `progress` and `shelf` are what the browser keeps, and `salvage` reads them if they're damaged. `game` has the page's state, and `app` puts the views together.
 
 The page uses Stet's look, dialog, tabs, tooltips, shortcuts, icons and extra/undo. It leaves out extra/tree_view, since the thoughts have to be bubbles inside bubbles and not rows that fold, and extra/data_table, since the timetable is a row of small floor plans with nothing to sort. It has no toasts widget, because a refusal belongs beside the question that it answers, and no menu, because the gatherings share a dialog with the endings.
