@@ -51,7 +51,9 @@ pub live can_undo = @history.can_undo()
 // they begin at the first gathering that they haven't yet got right.
 task resume {
   left_at = @opened_here.found else @opened_last.value
-  half_played = gatherings.all.find_where(it => it.title == left_at and @kept.value.positions(it).size > 1)
+  half_played =
+    gatherings.all.find_where(it => it.title == left_at and @kept.value.positions(it).size > 1)
+
   not_yet_won = gatherings.all.find_where(it => @achieved.peanuts(it.title) < most_peanuts)
   open(half_played else not_yet_won else 0)
 }

@@ -3,8 +3,8 @@ must not panic
 
 import json { Json }
 
-// A kept game has braces round each move, and no entry goes deeper. Trying only such pairs keeps the
-// work in proportion to the text.
+// A kept game has braces round each move, and no entry goes deeper. Trying only such pairs keeps
+// the work in proportion to the text.
 const deepest_entry = 2
 
 // Each pair of braces that holds a T, or none if there aren't any. The text as a whole needn't be
