@@ -1,6 +1,6 @@
 # Nobody Mention the Elephant
 
-Pemberton's Pickles is being sold. Half the family knows, nobody will say so, and the elephant in the parlor gains a ton for each of them. In seven short puzzles, you steer a gathering until somebody dares to say it out loud.
+Pemberton's Pickles is being sold. Half the family knows, nobody will say so, and the elephant in the parlor gains a ton for each of them. In seven short puzzles, and then 2,997 numbered invitations, you steer a gathering until somebody dares to say it out loud.
 
     stet run --watch    # serves it at http://127.0.0.1:8080
     stet prove          # proves the claims
@@ -18,18 +18,38 @@ Choose a move, and then the people who make it. Each move takes one course, and 
 - **A remark** is overheard by the whole room, and nobody can tell who else heard it.
 - **A toast** makes the news public, if the speaker has the nerve.
 
-Pick a face to read that relative's nested thoughts, and what it would take for them to speak. There are seven endings. The best needs a toast when everyone is in the room, everyone knows already, and nobody proud heard last. Undo is free, and Hint gives a next move for as long as the best ending is within reach.
+Pick a face to read that relative's nested thoughts, and what it would take for them to speak. There are seven endings. The best needs a toast when everyone is in the room, everyone knows already, and nobody proud heard last. Undo is free, and Hint gives a next move for as long as the best ending is within reach. After that, it gives the fewest moves that you have to undo.
+
+## Invitations
+
+A Supper has four guests and four courses, a Dinner five of each, and a Banquet six. Each kind is numbered from 1 to 999, and a title such as "Dinner 17" means the same gathering for every player, for good. Every invitation:
+
+- has Walter among its guests, and one or two who arrive knowing, whom its introduction names.
+- has one or two fewer cards than courses.
+- has courses with different names. The kitchen and the porch each hold three people at most, someone changes rooms between each course and the next, and everyone's in the parlor for the last.
+- can be won for three peanuts, but never with a card left over.
+- allows a first whisper, glance or remark that puts three peanuts out of reach.
+- differs from every other in its guests, insiders, cards or rooms.
+
+In at least five of the first twenty of each kind, Walter's toast can't earn three peanuts. In at least one of the first twenty Suppers, Gran's can.
+
+- For each kind, the album counts those that have three peanuts, and offers the lowest number that hasn't, or 1 if all have. It lists the half-played invitations, by kind and then number.
+- You can also choose a kind there, and type a whole number from 1 to 999. Leading zeros, and spaces around it, are fine. Anything else is refused beside the field.
+- An invitation's best peanuts show beside its title.
+- Next leads to the following number of the same kind, and isn't offered after 999. After The Centenary, it leads to the Supper that the album offers.
+- An invitation, the album and a hint each take under a second.
 
 ## What the browser keeps
 
 It keeps the endings that you've reached, and each gathering's half-played game.
 
 - Opening a gathering, from the album or by Next, brings back its position and its diary, and Undo reaches back to the first move.
-- A reload returns to the gathering that was on screen, if it's half played. Otherwise the page opens at the first gathering that's short of three peanuts.
+- A reload returns to the gathering that was on screen, if it's half played. Otherwise the page opens at the first of the seven that's short of three peanuts, or if none is, at the Supper that the album offers.
 - What's kept follows Undo and Restart. A finished game isn't kept, but undoing its last move makes it half played again.
 - A card that's only been picked up isn't kept, nor is a hint.
 - If a kept game can't be read, or has a move that isn't allowed, that gathering begins again, and nothing else is lost.
 - Every ending that can still be read counts, whatever has happened to the rest of the save.
+- A saved title that's no gathering's, such as "Supper 1000" or "Supper 017", is never opened, listed or counted among its kind. It stays in the save, and its ending still counts as found.
 
 ## The rules that it keeps
 
@@ -77,6 +97,7 @@ One rule is checked whenever a gathering is made: it lists no guest twice, and h
 - Picking the current gathering in the album goes back to its game, or begins it again if that has ended.
 - After a move, the page stays for 2.4 seconds in the course in which it was made, and shows what it taught. Everything moves on together then, or as soon as you pick a card or ask for a hint.
 - The keyboard's focus ring has a contrast of at least 3 to 1 against what's behind it. In the house it's black on a white band, since no one color would do.
+- On a laptop's screen of 1366 by 650, the house, the cards and the timetable are all in view at once. On a phone's of 390 by 664, every guest is in view and within reach once a card is picked.
 - A shortcut acts once, however long its key is held.
 
 ## The code
