@@ -1,10 +1,31 @@
 // Searches for a way to the best ending, for the hints.
 import ./evening { Evening }
+import ./gatherings { Gathering }
 import ./knowledge { Knowledge }
 import ./moves { Card, Move }
 
 // A position is the number of moves made, the cards left and what everybody knows.
 type Position = (Int, List<Card>, Knowledge)
+
+// The next move toward the best ending, or else the fewest moves to undo to bring it within reach.
+pub type Hint = play(Move) | undo(Int)
+
+// `made` has the moves so far, which haven't ended the evening.
+pub fn hint(gathering: Gathering, made: [Move]) -> Hint {
+  // A search that fails has tried only lost positions, so the next one needn't try them again.
+  var tried = Set<Position>()
+  for undone in 0..=made.size {
+    var evening = Evening(gathering)
+    for move in made[..made.size - undone] {
+      evening.play(move) catch _ { panic("a move that was made has been refused") }
+    }
+
+    steps = search(evening, edit tried) else continue
+    return if undone == 0 { :play(steps[0]) } else { :undo(undone) }
+  }
+
+  panic("every gathering can be won")
+}
 
 // Returns moves that lead from here to the best ending, if there are any.
 pub fn plan(evening: Evening) -> List<Move>? {

@@ -85,3 +85,30 @@ test "the search doesn't give up on made-up gatherings that can be won" {
 
   expect winnable >= 25
 }
+
+// Plays at random, and checks each hint against the search that has no shortcuts.
+fn check_hints_in_a_game(
+  gathering: Gathering,
+  edit dice: random.Rng,
+  edit solved: Map<Situation, Bool>,
+) {
+  var game = Evening(gathering), moves_since_winnable = 0
+  while not game.is_over {
+    moves_since_winnable = if can_win(game, edit solved) { 0 } else { moves_since_winnable + 1 }
+    match hint(gathering, game.beats.map(beat => beat.move)) {
+      :play(move) => expect moves_since_winnable == 0 and plan(game)?.first() == move
+      :undo(count) => expect count == moves_since_winnable and count > 0
+    }
+
+    options = legal_moves(game)
+    advised = if dice.below(2) == 0 { plan(game)?.first() } else { none }
+    game.play(advised else options[dice.below(options.size)])
+  }
+}
+
+test "a hint gives a move if there's a way to win, and otherwise the fewest moves to undo" {
+  set_time_limit(120s)
+  gathering = gatherings.all[each(0..gatherings.all.size)]
+  var dice = random.new(1), solved = Map<Situation, Bool>()
+  for _ in 0..30 { check_hints_in_a_game(gathering, edit dice, edit solved) }
+}

@@ -1,4 +1,4 @@
-import test_tabs { css, open_tab, wait }
+import test_tabs { BrowserTab, css, open_tab, wait }
 import ./playing { open_gathering, pick, pick_card, play }
 
 with test_tabs
@@ -77,6 +77,43 @@ test "a hint follows the game, and admits when it's too late" {
   expect not tab.is_visible("“Have Walter whisper to Gran.”")
   tab.click("Hint")
   expect tab.has_text(css(".prompt"), "There’s no way to three peanuts from here.")
+}
+
+fn hint_in(tab: BrowserTab) -> Text {
+  tab.click("Hint")
+  tab.texts(css(".prompt strong")).join("")
+}
+
+fn no_way(undo: Str) -> Text {
+  "“There’s no way to three peanuts from here. Undo {undo}, and ask me again.”"
+}
+
+test "a hint that finds no way to win says how far back to go" {
+  tab = open_tab("/")
+  play(tab, [:whisper(:walter, :june)])
+  expect hint_in(tab) == no_way("a move")
+  play(tab, [:wait])
+  expect hint_in(tab) == no_way("2 moves")
+  play(tab, [:wait])
+  expect hint_in(tab) == no_way("3 moves")
+  tab.click("Restart")
+  play(tab, [:whisper(:walter, :gran), :wait, :wait])
+  expect hint_in(tab) == no_way("a move")
+
+  open_gathering(tab, "The Centenary")
+  play(tab, [:whisper(:walter, :june), :remark(:june), :wait, :wait])
+  expect hint_in(tab) == no_way("2 moves")
+  tab.click("Undo")
+  tab.click("Undo")
+  expect hint_in(tab) == "“Have Vivian glance at Walter.”"
+}
+
+test "the key for a hint does nothing once the evening is won" {
+  tab = open_tab("/")
+  play(tab, [:whisper(:walter, :gran), :whisper(:walter, :june), :toast(:walter)])
+  as_won = tab.screen()
+  tab.press("h")
+  expect tab.screen() == as_won
 }
 
 test "a move can be made, dropped and undone by the keyboard" {

@@ -14,7 +14,7 @@ pub view Prompt() {
       <strong>"{prompts.question(draft.card, draft.people)} "</strong>
       {prompts.rule(draft.card)}
     } else if game.hint is some(hint) {
-      "The elephant murmurs: " <strong>"“{prompts.suggestion(hint.move)}”"</strong>
+      "The elephant murmurs: " <strong>"“{prompts.murmur(hint)}”"</strong>
     } else if story.so_far(game.on_stage).last() is some(latest) {
       {latest}
       if game.has_one_move_left { <strong>" This is your last move."</strong> }

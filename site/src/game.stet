@@ -1,7 +1,7 @@
 // The game that's being played, and the move that the player is putting together.
 import storage
 import extra/undo
-import ./advice
+import ./advice { Hint }
 import ./endings { most_peanuts }
 import ./evening { Beat, Evening }
 import ./family { Person }
@@ -17,9 +17,6 @@ pub data Draft { card: Card, people: List<Person> = [], refusal: Refusal? = none
 
 // A move takes effect at once, but the page lingers on it for a moment before people walk on.
 pub data Replay { beat: Beat, scene: Evening }
-
-// A hint has no move if the best ending is out of reach.
-pub data Hint { move: Move? }
 
 pub var gathering_index = 0
 
@@ -88,7 +85,8 @@ pub fn take_back() {
 pub fn ask_for_hint() {
   put_card_back()
   @replay = none
-  @hint = Hint { move: advice.plan(@evening)?.first() }
+  if @evening.is_over { return }
+  @hint = advice.hint(@gathering, @evening.beats.map(beat => beat.move))
 }
 
 // Choosing the card that's already chosen puts it back.

@@ -1,4 +1,5 @@
 // The words that guide the player through a move.
+import ./advice { Hint }
 import ./family { Person }
 import ./moves { Card, Move, Refusal }
 
@@ -50,11 +51,18 @@ pub fn excuse(refusal: Refusal) -> Text {
   }
 }
 
-// `move` is the next step toward the best ending, if that can still be reached.
-pub fn suggestion(move: Move?) -> Text {
-  next =
-    move else return "There’s no way to three peanuts from here. Undo a move, and ask me again."
-  match next {
+pub fn murmur(hint: Hint) -> Text {
+  match hint {
+    :play(move) => suggestion(move)
+    :undo(count) => {
+      how_many = if count == 1 { "a move" } else { "{count} moves" }
+      "There’s no way to three peanuts from here. Undo {how_many}, and ask me again."
+    }
+  }
+}
+
+fn suggestion(move: Move) -> Text {
+  match move {
     :whisper(actor, other) => "Have {actor.title} whisper to {other.title}."
     :glance(actor, other) => "Have {actor.title} glance at {other.title}."
     :remark(actor) => "Have {actor.title} make a remark."
