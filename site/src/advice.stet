@@ -53,7 +53,7 @@ fn search(evening: Evening, edit tried: Set<Position>) -> List<Move>? {
   none
 }
 
-fn is_hopeless(evening: Evening) -> Bool {
+pub fn is_hopeless(evening: Evening) -> Bool {
   cannot_tell_everyone = not evening.hand.has(:remark)
     and evening.hand.count(card => card == :whisper) < evening.party.in_the_dark().size
   evening.is_over or cannot_tell_everyone or not evening.slighted().is_empty()

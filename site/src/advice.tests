@@ -2,7 +2,7 @@ import random
 import ./endings { Ending }
 import ./family { Course, Person }
 import ./gatherings { Gathering }
-import ./samples { every_move, made_up_gathering }
+import ./samples { every_move, first_invitations, made_up_gathering }
 
 test "following one hint after another wins every gathering" {
   set_time_limit(120s)
@@ -108,7 +108,7 @@ fn check_hints_in_a_game(
 
 test "a hint gives a move if there's a way to win, and otherwise the fewest moves to undo" {
   set_time_limit(120s)
-  gathering = gatherings.all[each(0..gatherings.all.size)]
+  gathering = (gatherings.all + first_invitations(3))[each(0..16)]
   var dice = random.new(1), solved = Map<Situation, Bool>()
   for _ in 0..30 { check_hints_in_a_game(gathering, edit dice, edit solved) }
 }

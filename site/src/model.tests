@@ -7,7 +7,7 @@ import ./evening { Evening }
 import ./family { Course, Person }
 import ./gatherings { Gathering }
 import ./moves { Card, Move, Refusal }
-import ./samples { every_move, made_up_gathering }
+import ./samples { every_move, first_invitations, made_up_gathering }
 
 type Chains = Set<List<Person>>
 
@@ -229,6 +229,11 @@ fn play_beside_model(gathering: Gathering, edit dice: random.Rng) -> Model {
 test "each of the seven gatherings goes as the model says" (seed: u64) {
   var dice = random.new(seed)
   for gathering in gatherings.all { _ = play_beside_model(gathering, edit dice) }
+}
+
+test "invitations go as the model says" {
+  var dice = random.new(1)
+  for gathering in first_invitations(50) { _ = play_beside_model(gathering, edit dice) }
 }
 
 test "a made-up gathering goes as the model says" (seed: u64) {

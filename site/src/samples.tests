@@ -2,6 +2,7 @@
 import random
 import ./family { Course, Person }
 import ./gatherings { Gathering }
+import ./invitations { Kind }
 import ./moves { Card, Move }
 
 // Every move that can be written, allowed or not, for tests that mustn't rely on the hints' list.
@@ -17,6 +18,11 @@ fn list_moves() -> List<Move> {
   }
 
   listed
+}
+
+// This many of each kind.
+pub fn first_invitations(count: Int) -> List<Gathering> {
+  Kind.all.flat_map(kind => kind.invitations()[..count].map(it => it.gathering()))
 }
 
 // Any guests in any order, in any rooms. The longer ones leave time for rare things to happen.

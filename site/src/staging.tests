@@ -1,7 +1,8 @@
 import ./gatherings
+import ./samples { first_invitations }
 
 test "nobody ever stands on anyone else, or outside their room" {
-  for gathering in gatherings.all {
+  for gathering in gatherings.all + first_invitations(100) {
     for course in gathering.courses {
       party = Party { ..Evening(gathering).party, course }
       for guest in party.guests {
