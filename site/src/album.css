@@ -1,4 +1,4 @@
-.invitations {
+.invitations, .offers {
   display: grid;
   grid-template-columns: repeat(auto-fill, minmax(9.5rem, 1fr));
   gap: 0.6rem;
@@ -19,6 +19,9 @@
 
 .invitation:hover, .invitation[aria-current="true"] { background: #fbe6ae }
 .invitation span { display: flex; gap: 1px }
+
+.offer { display: grid; gap: 0.2rem }
+.offer p { margin: 0; font-size: 0.9rem; text-align: center }
 
 dl {
   display: grid;

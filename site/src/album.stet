@@ -1,35 +1,41 @@
 // The family album, which has the gatherings to choose from and the endings found so far.
+import ./calendar
 import ./endings { Ending }
 import ./epilogues
 import ./faces { Cameo }
 import ./finale { Peanuts }
 import ./game
-import ./gatherings
+import ./gatherings { Gathering }
+import ./invitations { Kind, last_number }
 import ./leaflet { Leaflet }
 
 pub view Album(on.close) {
   live found = Ending.all.count(ending => game.achieved.has_seen(ending))
 
-  fn open(index: Int) {
-    is_under_way = index == game.gathering_index and not game.on_stage.is_over
-    if not is_under_way { game.open(index) }
+  fn open(chosen: Gathering) {
+    is_under_way = chosen.title == game.gathering.title and not game.on_stage.is_over
+    if not is_under_way { game.open(chosen) }
     on.close()
   }
 
   <Leaflet title="Gatherings" on.close={on.close()}>
     <div class="invitations">
       for index, gathering in gatherings.all key index {
-        <button
-          class="plain invitation"
-          aria-current={index == game.gathering_index}
-          on.click={open(index)}
-        >
-          <b>"{index + 1}. {gathering.title}"</b>
-          <span>
-            for guest in gathering.guests { <Cameo person={guest}/> }
-          </span>
-          <Peanuts count={game.achieved.peanuts(gathering.title)}/>
-        </button>
+        <Tile
+          label="{index + 1}. {gathering.title}"
+          gathering={gathering}
+          on.pick={open(gathering)}
+        />
+      }
+    </div>
+    <h3>"Invitations"</h3>
+    <div class="offers">
+      for kind in Kind.all {
+        offered = calendar.offer(game.achieved, kind).gathering()
+        <div class="offer">
+          <Tile label={offered.title} gathering={offered} on.pick={open(offered)}/>
+          <p>"{kind.plural} won: {calendar.count_won(game.achieved, kind)} of {last_number}"</p>
+        </div>
       }
     </div>
     <h3>"Endings found: {@found} of {Ending.all.size}"</h3>
@@ -45,4 +51,18 @@ pub view Album(on.close) {
       }
     </dl>
   </Leaflet>
+}
+
+view Tile(label: Str, gathering: Gathering, on.pick) {
+  <button
+    class="plain invitation"
+    aria-current={gathering.title == game.gathering.title}
+    on.click={on.pick()}
+  >
+    <b>{label}</b>
+    <span>
+      for guest in gathering.guests { <Cameo person={guest}/> }
+    </span>
+    <Peanuts count={game.achieved.peanuts(gathering.title)}/>
+  </button>
 }

@@ -34,6 +34,7 @@ main {
 
 .intro { margin: 0; color: var(--faded-paper); line-height: 1.35 }
 .intro strong { color: var(--gold) }
+.best { display: inline-flex; margin-right: 0.4em; vertical-align: top }
 
 @media (width < 1060px) {
   main { grid-template-columns: minmax(0, 1fr) }

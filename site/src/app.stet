@@ -5,10 +5,11 @@ import ./album { Album }
 import ./cards { Hand, Prompt }
 import ./commands
 import ./diary { Diary }
-import ./finale { Finale }
+import ./finale { Finale, Peanuts }
 import ./game
 import ./help { Help }
 import ./house { House }
+import ./invitations { Invitation }
 import ./minds { Minds }
 import ./timetable { Timetable }
 
@@ -30,7 +31,7 @@ view Page() {
     </header>
     <main>
       <div class="play">
-        <p class="intro"><strong>"{game.gathering.title}. "</strong>{game.gathering.intro}</p>
+        <Intro/>
         <House/>
         <section class="sheet controls" aria-label="Your move">
           if game.on_stage.ending() is some(ending) {
@@ -48,6 +49,18 @@ view Page() {
     if @shows_help { <Help on.close={@shows_help = false}/> }
     <tooltips.Tooltips/>
   </div>
+}
+
+view Intro() {
+  live title = game.gathering.title
+
+  <p class="intro">
+    <strong>"{@title}. "</strong>
+    if Invitation.from_title(@title) is not none {
+      <span class="best"><Peanuts count={game.achieved.peanuts(@title)}/></span>
+    }
+    {game.gathering.intro}
+  </p>
 }
 
 view Toolbar() {

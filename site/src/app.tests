@@ -195,7 +195,7 @@ test "the last gathering can be won on a phone" {
   expect tab.count(css(".roof.lifted")) == 1 and not tab.overflows_horizontally(css("html"))
   play(tab, [:toast(:walter)])
   expect tab.count(css(".finale .earned")) == 3
-  expect tab.texts(css(".finale button")) == ["Play it again"]
+  expect tab.texts(css(".finale button")) == ["Play it again", "Next: Supper 1"]
 }
 
 test "clicking at random never breaks the page" {

@@ -1,4 +1,5 @@
 // The card that takes the place of the player's hand when the evening is over.
+import ./calendar
 import ./endings { Ending, most_peanuts }
 import ./epilogues
 import ./game
@@ -12,16 +13,16 @@ pub view Finale(ending: Ending) {
       <button class.primary={ending != :together} on.click={game.start_again()}>
         "Play it again"
       </button>
-      if gatherings.all.get(game.gathering_index + 1) is some(next) {
-        <button class.primary={ending == :together} on.click={game.open(game.gathering_index + 1)}>
+      if calendar.after(game.gathering.title, game.achieved) is some(next) {
+        <button class.primary={ending == :together} on.click={game.open(next)}>
           "Next: {next.title}"
         </button>
       }
       if ending != :together {
         <small><b>"For three peanuts: "</b>{epilogues.cause(:together)}</small>
-      } else if game.gathering_index == gatherings.all.size - 1 {
+      } else if game.gathering == gatherings.all.last() {
         <small>
-          "That was the last gathering. Look under Gatherings for any endings that you missed."
+          "That was the last of the seven. Look under Gatherings for any endings that you missed."
         </small>
       }
     </div>

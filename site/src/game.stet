@@ -2,10 +2,10 @@
 import storage
 import extra/undo
 import ./advice { Hint }
-import ./endings { most_peanuts }
+import ./calendar
 import ./evening { Beat, Evening }
 import ./family { Person }
-import ./gatherings
+import ./gatherings { Gathering }
 import ./moves { Card, Move, Refusal }
 import ./progress { Progress, Result }
 import ./shelf { Shelf }
@@ -18,10 +18,10 @@ pub data Draft { card: Card, people: List<Person> = [], refusal: Refusal? = none
 // A move takes effect at once, but the page lingers on it for a moment before people walk on.
 pub data Replay { beat: Beat, scene: Evening }
 
-pub var gathering_index = 0
+pub var gathering = gatherings.all[0]
 
 // This is a course ahead of the house during a replay, so views are only given `on_stage`.
-var evening = Evening(gatherings.all[0])
+var evening = Evening(@gathering)
 pub var draft: Draft? = none
 pub var hint: Hint? = none
 pub var replay: Replay? = none
@@ -39,25 +39,18 @@ live opened_here = storage.slot("opened", "", area: :session, shows_notice: fals
 live opened_last = storage.slot("opened_last", "", shows_notice: false)
 
 pub live achieved = @saved.value
-pub live gathering = gatherings.all[@gathering_index]
 pub live on_stage = @replay?.scene else @evening
 pub live has_one_move_left = @evening.courses_to_come.is_empty() and not @evening.is_over
 pub live can_undo = @history.can_undo()
 
-// Someone who comes back goes on with the game that they had on screen. If that wasn't half played,
-// they begin at the first gathering that they haven't yet got right.
 task resume {
   left_at = @opened_here.found else @opened_last.value
-  half_played =
-    gatherings.all.find_where(it => it.title == left_at and @kept.value.positions(it).size > 1)
-
-  not_yet_won = gatherings.all.find_where(it => @achieved.peanuts(it.title) < most_peanuts)
-  open(half_played else not_yet_won else 0)
+  open(calendar.opening(left_at, @kept.value, @achieved))
 }
 
 // Brings back a gathering's half-played game, or else begins it.
-pub fn open(index: Int) {
-  @gathering_index = index
+pub fn open(chosen: Gathering) {
+  @gathering = chosen
   @opened_here.set(@gathering.title)
   @opened_last.set(@gathering.title)
   set_out(@kept.value.positions(@gathering))

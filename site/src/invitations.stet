@@ -30,6 +30,10 @@ pub fn Kind.invitations(self) -> List<Invitation> {
 
 pub fn Invitation.title(self) -> Text { "{@kind.title} {@number}" }
 
+pub fn Invitation.next(self) -> Invitation? {
+  Invitation { kind: @kind, number: try Number.of(@number + 1) }
+}
+
 // A title has one spelling, so "Supper 017" isn't one.
 pub fn Invitation.from_title(title: Str) -> Invitation? {
   (word, digits) = title.cut(' ')

@@ -2,6 +2,8 @@
 import test_tabs { BrowserTab, css }
 import ./family { Person }
 import ./moves { Card, Move }
+import ./prompts
+import ./samples { every_move }
 
 pub fn pick_card(tab: BrowserTab, card: Card) { tab.click(css(".move.is-{card.name}")) }
 
@@ -17,4 +19,20 @@ pub fn play(tab: BrowserTab, steps: [Move]) {
 pub fn open_gathering(tab: BrowserTab, title: Str) {
   tab.click("Gatherings")
   tab.click(css(".invitation", showing: title))
+}
+
+// Asks for a hint, and makes the move that it names.
+pub fn follow_hint(tab: BrowserTab) {
+  tab.click("Hint")
+  murmured = tab.texts(css(".prompt strong"))
+  move = every_move.first_where(it => murmured == ["“{prompts.murmur(:play(it))}”"])
+  play(tab, [move else panic("the hint names no move")])
+}
+
+pub fn follow_hints_to_the_end(tab: BrowserTab) {
+  while tab.count(css(".finale")) == 0 { follow_hint(tab) }
+}
+
+pub fn title_on_screen(tab: BrowserTab) -> Text {
+  tab.texts(css(".intro strong")).join("").replace(".", "")
 }

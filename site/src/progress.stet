@@ -2,7 +2,7 @@
 must not panic
 
 import json { Json }
-import ./endings { Ending }
+import ./endings { Ending, most_peanuts }
 import ./salvage
 
 pub data Result { gathering: Text, ending: Ending }
@@ -40,6 +40,11 @@ pub fn Progress.peanuts(self, gathering: Str) -> Int {
     })
 
   @results.filter(it => it.gathering == gathering).map(it => it.ending.peanuts).max() else 0
+}
+
+// The titles that have all their peanuts. This is far quicker than asking about each in turn.
+pub fn Progress.titles_won(self) -> Set<Text> {
+  Set.of(@results.filter(it => it.ending.peanuts == most_peanuts).map(it => it.gathering))
 }
 
 pub fn Progress.has_seen(self, ending: Ending) -> Bool { @results.any(it => it.ending == ending) }

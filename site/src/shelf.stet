@@ -60,3 +60,5 @@ pub fn Shelf.positions(self, gathering: Gathering) -> List<Evening> {
 
   reached
 }
+
+pub fn Shelf.is_half_played(self, gathering: Gathering) -> Bool { @positions(gathering).size > 1 }

@@ -1,0 +1,37 @@
+// Which gathering a title means, and which one to play next.
+import ./gatherings { Gathering }
+import ./invitations { Invitation, Kind }
+import ./progress { Progress }
+import ./shelf { Shelf }
+
+pub fn find(title: Str) -> Gathering? {
+  if Invitation.from_title(title) is some(invitation) { return invitation.gathering() }
+  gatherings.all.first_where(it => it.title == title)
+}
+
+// How many of a kind have three peanuts.
+pub fn count_won(achieved: Progress, kind: Kind) -> Int {
+  won = achieved.titles_won()
+  kind.invitations().count(it => won.has(it.title()))
+}
+
+// The lowest number that's short of three peanuts, or 1 if none is.
+pub fn offer(achieved: Progress, kind: Kind) -> Invitation {
+  won = achieved.titles_won()
+  kind.invitations().first_where(it => not won.has(it.title())) else Invitation { kind, number: 1 }
+}
+
+// Where Next leads.
+pub fn after(title: Str, achieved: Progress) -> Gathering? {
+  if Invitation.from_title(title) is some(invitation) { return invitation.next()?.gathering() }
+  at = try gatherings.all.find_where(it => it.title == title)
+  gatherings.all.get(at + 1) else offer(achieved, :supper).gathering()
+}
+
+// Someone who comes back goes on with the game that they had on screen. If that wasn't half played,
+// they begin at the first of the seven that they haven't yet got right, or else at a Supper.
+pub fn opening(left_at: Str, kept: Shelf, achieved: Progress) -> Gathering {
+  if find(left_at) is some(left) and kept.is_half_played(left) { return left }
+  won = achieved.titles_won()
+  gatherings.all.first_where(it => not won.has(it.title)) else offer(achieved, :supper).gathering()
+}
