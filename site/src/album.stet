@@ -8,6 +8,7 @@ import ./game
 import ./gatherings { Gathering }
 import ./invitations { Kind, last_number }
 import ./leaflet { Leaflet }
+import ./lookup { Lookup }
 
 pub view Album(on.close) {
   live found = Ending.all.count(ending => game.achieved.has_seen(ending))
@@ -38,6 +39,7 @@ pub view Album(on.close) {
         </div>
       }
     </div>
+    <Lookup on.find={open(value.gathering())}/>
     <h3>"Endings found: {@found} of {Ending.all.size}"</h3>
     <dl>
       for ending in Ending.all {

@@ -173,6 +173,10 @@ test "of all that the toolbar leads to, only Undo and Restart take back a gather
   choices = tab.texts(css("dialog button"))
   if not choices.is_empty() {
     match choices.get(each(0..=choices.size)) {
+      some("Open") => {
+        tab.click("Open")  // With no number, this is refused, and the album stays open.
+        tab.click("Close")
+      }
       some(choice) => tab.click(css("dialog button", text: choice))
       none => tab.press("escape")
     }

@@ -1,4 +1,5 @@
 // The numbered gatherings, such as Dinner 17.
+import unicode
 import ./dealing
 import ./gatherings { Gathering }
 
@@ -23,6 +24,9 @@ const deals_text: Str = embed "deals.txt"
 
 const deals: List<Int> =
   deals_text.words().list().map(word => word.to_int() else panic("a deal is a number"))
+
+// Reads what a player has typed. Leading zeros, and spaces around it, are fine.
+pub fn read_number(typed: Str) -> Number? { Number.of(try unicode.trim(typed).parse_digits(10)) }
 
 pub fn Kind.invitations(self) -> List<Invitation> {
   List.filled_by(last_number, at => Invitation { kind: self, number: at + 1 })

@@ -159,3 +159,17 @@ test "no other spelling is a title" {
     expect Invitation.from_title(title) is none
   }
 }
+
+test "a number can have leading zeros, and any spaces around it" (number: Number, zeros: u8) {
+  space = each("", "  ", "\t", "\u{a0}")
+  expect read_number("{space}{"0".repeat(zeros)}{number}{space}") == number
+}
+
+test "anything but a whole number from 1 to 999 is refused" {
+  for typed in ["0", "000", "1000", "-3", "+3", "2.5", "2.0", "1e2", "0x10", "1_0", "1 7", "ten"] {
+    expect read_number(typed) is none
+  }
+
+  // The last is 17 more than 2 to the 64th.
+  for typed in ["", " ", "17th", "18446744073709551633"] { expect read_number(typed) is none }
+}

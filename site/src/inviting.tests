@@ -1,9 +1,10 @@
 // Finding and playing invitations on the page.
 import json
-import test_tabs { BrowserTab, css, open_tab }
+import test_tabs { BrowserTab, css, open_tab, wait }
+import ./family { Person }
 import ./gatherings
-import ./invitations { Kind }
-import ./playing { follow_hints_to_the_end, open_gathering, play, title_on_screen }
+import ./invitations { Invitation, Kind }
+import ./playing { follow_hints_to_the_end, open_gathering, play, title_on_screen, type_invitation }
 import ./progress { Progress, Result }
 
 with test_tabs
@@ -90,4 +91,62 @@ test "a half-played game comes before the Supper that's offered" {
   tab.click("Restart")
   tab.reload()
   expect title_on_screen(tab) == "Supper 1"
+}
+
+test "Dinner 17 opens by its number, and is the same whatever was played before" {
+  tab = open_tab("/")
+  type_invitation(tab, "Dinner", " 017 ")
+  expect title_on_screen(tab) == "Dinner 17" and tab.count(css("dialog")) == 0
+  guests = tab.texts(css(".relative .name"))
+  expect guests.size == 5 and guests.has("Walter") and tab.count(css(".course")) == 5
+  cards = tab.texts(css(".move .left")).sum(left => left[..1].to_int() else panic("no count"))
+  expect cards is 3 | 4
+  named = Person.all.count(person => tab.has_text(css(".intro"), person.title))
+  expect tab.is_visible("Parlor, with {named}-ton elephant")
+
+  other = open_tab("/", browser: "another")
+  for (kind, number) in [("Banquet", "3"), ("Dinner", "16")] {
+    type_invitation(other, kind, number)
+    follow_hints_to_the_end(other)
+  }
+
+  other.click("Next: Dinner 17")
+  wait(3s)
+  expect other.screen() == tab.screen()
+}
+
+// The other tests of dealing run as native code, and the page is JavaScript.
+test "the page deals an invitation just as the tests do" {
+  invitation = Invitation { kind: each(Kind.all), number: each(1, 999) }
+  gathering = invitation.gathering()
+  tab = open_tab("/")
+  type_invitation(tab, invitation.kind.title, "{invitation.number}")
+  expect tab.has_text(css(".intro"), gathering.intro)
+  expect tab.texts(css(".relative .name")) == gathering.guests.map(guest => copy guest.title)
+  for at, course in gathering.courses {
+    place = ".timetable li:nth-child({at + 1})"
+    expect tab.has_text(css("{place} .course"), course.title)
+    for guest in gathering.guests {
+      expect tab.count(css("{place} .{course.room_of(guest).name} .of-{guest.name}")) == 1
+    }
+  }
+}
+
+test "a number that's no invitation's is refused beside the field, and the game stays" {
+  tab = open_tab("/")
+  play(tab, [:whisper(:walter, :gran)])
+  tab.click("Gatherings")
+  tab.type("Kind", "Supper")
+  for typed in ["0", "1000", "-3", "2.5", "1e2", "ten", ""] {
+    tab.type("Number", typed)
+    expect tab.texts(css(".lookup [role=alert]")).join("") == ""
+    tab.press_in("Number", "enter")
+    expect tab.texts(css(".lookup [role=alert]")) == ["Type a whole number from 1 to 999."]
+  }
+
+  tab.press_in("Number", "u")  // Outside the album, this is Undo.
+  tab.click("Close")
+  wait(3s)
+  expect title_on_screen(tab) == "Sunday Tea"
+  expect tab.is_visible("Now: Tea") and tab.is_visible("Parlor, with 3-ton elephant")
 }

@@ -36,3 +36,10 @@ pub fn follow_hints_to_the_end(tab: BrowserTab) {
 pub fn title_on_screen(tab: BrowserTab) -> Text {
   tab.texts(css(".intro strong")).join("").replace(".", "")
 }
+
+pub fn type_invitation(tab: BrowserTab, kind: Str, number: Str) {
+  tab.click("Gatherings")
+  tab.type("Kind", kind)
+  tab.type("Number", number)
+  tab.click("Open")
+}

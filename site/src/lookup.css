@@ -1,0 +1,4 @@
+.lookup { display: flex; flex-flow: row wrap; align-items: end; gap: 0.3rem 0.6rem }
+label { width: 7rem }
+select, input, button { border: 1px solid var(--ink); background-color: white }
+p { margin: 0 0 0.4rem; color: #b3202f }
