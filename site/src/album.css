@@ -23,6 +23,28 @@
 .offer { display: grid; gap: 0.2rem }
 .offer p { margin: 0; font-size: 0.9rem; text-align: center }
 
+/* The padding leaves room for a focus ring. */
+.half-played {
+  flex: none;
+  max-height: 15rem;
+  margin: -5px;
+  padding: 5px;
+  overflow-y: auto;
+  list-style: none;
+  scroll-padding: 5px;
+}
+
+.half-played li { margin: 0; padding-bottom: 6px }
+
+.half-played button {
+  justify-content: start;
+  width: 100%;
+  border: 1px solid var(--ink);
+  background: white;
+}
+
+.half-played button:hover, .half-played [aria-current="true"] { background: #fbe6ae }
+
 dl {
   display: grid;
   grid-template-columns: repeat(auto-fill, minmax(16rem, 1fr));

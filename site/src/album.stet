@@ -6,7 +6,7 @@ import ./faces { Cameo }
 import ./finale { Peanuts }
 import ./game
 import ./gatherings { Gathering }
-import ./invitations { Kind, last_number }
+import ./invitations { Invitation, Kind, last_number }
 import ./leaflet { Leaflet }
 import ./lookup { Lookup }
 
@@ -40,6 +40,7 @@ pub view Album(on.close) {
       }
     </div>
     <Lookup on.find={open(value.gathering())}/>
+    <HalfPlayed on.pick={open(value.gathering())}/>
     <h3>"Endings found: {@found} of {Ending.all.size}"</h3>
     <dl>
       for ending in Ending.all {
@@ -67,4 +68,23 @@ view Tile(label: Str, gathering: Gathering, on.pick) {
     </span>
     <Peanuts count={game.achieved.peanuts(gathering.title)}/>
   </button>
+}
+
+view HalfPlayed(on.pick: Invitation) {
+  live begun = calendar.half_played(game.shelved)
+  live tally = game.achieved.tally()
+
+  if not @begun.is_empty() {
+    <h3>"Half played"</h3>
+    <ul class="half-played" aria-label="Half played">
+      for invitation in @begun key invitation.title() row_height 42 {
+        title = invitation.title()
+        <li>
+          <button aria-current={title == game.gathering.title} on.click={on.pick(invitation)}>
+            {title}<Peanuts count={@tally.peanuts(title)}/>
+          </button>
+        </li>
+      }
+    </ul>
+  }
 }

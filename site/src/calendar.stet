@@ -11,14 +11,24 @@ pub fn find(title: Str) -> Gathering? {
 
 // How many of a kind have three peanuts.
 pub fn count_won(achieved: Progress, kind: Kind) -> Int {
-  won = achieved.titles_won()
-  kind.invitations().count(it => won.has(it.title()))
+  tally = achieved.tally()
+  kind.invitations().count(it => tally.is_won(it.title()))
 }
 
 // The lowest number that's short of three peanuts, or 1 if none is.
 pub fn offer(achieved: Progress, kind: Kind) -> Invitation {
-  won = achieved.titles_won()
-  kind.invitations().first_where(it => not won.has(it.title())) else Invitation { kind, number: 1 }
+  tally = achieved.tally()
+  kind.invitations().first_where(it => not tally.is_won(it.title()))
+    else Invitation { kind, number: 1 }
+}
+
+// These are in order of kind, and then of number.
+pub fn half_played(kept: Shelf) -> List<Invitation> {
+  // Most invitations have no kept game, and there's no need to deal those.
+  begun = Set.of(kept.games.map(it => it.gathering))
+  Kind.all
+    .flat_map(kind => kind.invitations())
+    .filter(it => begun.has(it.title()) and kept.is_half_played(it.gathering()))
 }
 
 // Where Next leads.
@@ -32,6 +42,7 @@ pub fn after(title: Str, achieved: Progress) -> Gathering? {
 // they begin at the first of the seven that they haven't yet got right, or else at a Supper.
 pub fn opening(left_at: Str, kept: Shelf, achieved: Progress) -> Gathering {
   if find(left_at) is some(left) and kept.is_half_played(left) { return left }
-  won = achieved.titles_won()
-  gatherings.all.first_where(it => not won.has(it.title)) else offer(achieved, :supper).gathering()
+  tally = achieved.tally()
+  gatherings.all.first_where(it => not tally.is_won(it.title))
+    else offer(achieved, :supper).gathering()
 }

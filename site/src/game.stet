@@ -39,6 +39,7 @@ live opened_here = storage.slot("opened", "", area: :session, shows_notice: fals
 live opened_last = storage.slot("opened_last", "", shows_notice: false)
 
 pub live achieved = @saved.value
+pub live shelved = @kept.value
 pub live on_stage = @replay?.scene else @evening
 pub live has_one_move_left = @evening.courses_to_come.is_empty() and not @evening.is_over
 pub live can_undo = @history.can_undo()

@@ -4,8 +4,11 @@ import test_tabs { BrowserTab, css, open_tab, wait }
 import ./family { Person }
 import ./gatherings
 import ./invitations { Invitation, Kind }
-import ./playing { follow_hints_to_the_end, open_gathering, play, title_on_screen, type_invitation }
+import ./playing {
+  follow_hint, follow_hints_to_the_end, open_gathering, play, title_on_screen, type_invitation,
+}
 import ./progress { Progress, Result }
+import ./shelf { KeptGame, Shelf }
 
 with test_tabs
 
@@ -149,4 +152,94 @@ test "a number that's no invitation's is refused beside the field, and the game 
   wait(3s)
   expect title_on_screen(tab) == "Sunday Tea"
   expect tab.is_visible("Now: Tea") and tab.is_visible("Parlor, with 3-ton elephant")
+}
+
+fn half_played_in(tab: BrowserTab) -> List<Text> { tab.texts(css(".half-played button")) }
+
+fn is_at_course(tab: BrowserTab, place: Int) -> Bool {
+  tab.count(css(".timetable li:nth-child({place})[aria-current]")) == 1
+}
+
+test "half-played invitations are kept, listed in order and dropped once they're finished" {
+  set_time_limit(120s)
+  tab = open_tab("/")
+  type_invitation(tab, "Banquet", "999")
+  follow_hint(tab)
+  follow_hint(tab)
+  for number in ["40", "5"] {
+    type_invitation(tab, "Supper", number)
+    play(tab, [:wait])
+  }
+
+  tab.reload()
+  expect title_on_screen(tab) == "Supper 5" and is_at_course(tab, 2)
+  tab.click("Gatherings")
+  expect half_played_in(tab) == ["Supper 5", "Supper 40", "Banquet 999"]
+  tab.click(css(".half-played button", showing: "Banquet 999"))
+  expect title_on_screen(tab) == "Banquet 999" and is_at_course(tab, 3)
+  tab.click("Undo")
+  tab.click("Undo")
+  expect is_at_course(tab, 1) and tab.is_disabled("Undo")
+
+  follow_hints_to_the_end(tab)
+  expect tab.count(css(".finale .earned")) == 3
+  expect tab.texts(css(".finale button")) == ["Play it again"]
+  tab.click("Gatherings")
+  expect half_played_in(tab) == ["Supper 5", "Supper 40"]
+  expect_offers(tab, ["Supper 1", "Dinner 1", "Banquet 1"], [0, 0, 1])
+}
+
+test "a kept game with no gathering, or with a move that isn't allowed, is never opened or listed" {
+  games = [
+    `{"gathering":"Supper 1000","moves":["wait"]}`,
+    `{"gathering":"Supper 02","moves":["wait"]}`,
+    `{"gathering":"Dinner 9","moves":["wait"]}`,
+    `{"gathering":"Dinner 9","moves":["wait","wait"]}`,
+    `{"gathering":"Supper 3","moves":[{"whisper":["walter","walter"]}]}`,
+    `{"gathering":"Supper 4","moves":["wait","wait","wait","wait"]}`,
+    `{"gathering":"Supper 6","moves":[]}`,
+    `{"gathering":"Thin Walls","moves":["wait"]}`,
+  ]
+
+  tab = open_with(
+    won(["Supper 01", "Supper 0"]) + [Result { gathering: "Dinner 9", ending: :bombshell }]
+  )
+  tab.store(:local, "games", `{"games":[` + games.join(",") + "]}")
+  tab.store(:session, "opened", json.encode(each("Supper 1000", "Supper 02", "Supper 3")))
+  tab.reload()
+  expect title_on_screen(tab) == "Sunday Tea"
+  play(tab, [:wait])
+  tab.click("Gatherings")
+  expect half_played_in(tab) == ["Dinner 9"] and tab.count(css(".half-played .earned")) == 2
+  expect_offers(tab, ["Supper 1", "Dinner 1", "Banquet 1"], [0, 0, 0])
+  expect tab.is_visible("Endings found: 2 of 7")
+  expect (tab.stored(:local, "games") else "").contains("Supper 1000")
+
+  tab.store(:session, "opened", json.encode("Dinner 9"))
+  tab.reload()
+  expect title_on_screen(tab) == "Dinner 9" and is_at_course(tab, 2)
+}
+
+test "an open album follows another tab's invitations" {
+  (first, second) = (open_tab("/"), open_tab("/"))
+  first.click("Gatherings")
+  expect not first.is_visible("Half played")
+  open_gathering(second, "Supper 1")
+  follow_hint(second)
+  expect first.is_visible("Half played") and half_played_in(first) == ["Supper 1"]
+  follow_hints_to_the_end(second)
+  expect half_played_in(first) == []
+  expect_offers(first, ["Supper 2", "Dinner 1", "Banquet 1"], [1, 0, 0])
+}
+
+test "the last of hundreds of half-played invitations can be reached" {
+  set_time_limit(120s)
+  games = Kind.dinner.invitations().map(it => KeptGame { gathering: it.title(), moves: [:wait] })
+  tab = open_tab("/")
+  tab.store(:local, "games", json.encode(Shelf { games: games.reversed() }))
+  tab.click("Gatherings")
+  expect half_played_in(tab)[..3] == ["Dinner 1", "Dinner 2", "Dinner 3"]
+  tab.scroll_by(css(".half-played"), 0.0, 100_000.0)
+  tab.click(css(".half-played button", showing: "Dinner 999"))
+  expect title_on_screen(tab) == "Dinner 999" and is_at_course(tab, 2)
 }

@@ -42,9 +42,20 @@ pub fn Progress.peanuts(self, gathering: Str) -> Int {
   @results.filter(it => it.gathering == gathering).map(it => it.ending.peanuts).max() else 0
 }
 
-// The titles that have all their peanuts. This is far quicker than asking about each in turn.
-pub fn Progress.titles_won(self) -> Set<Text> {
-  Set.of(@results.filter(it => it.ending.peanuts == most_peanuts).map(it => it.gathering))
+// Every title's peanuts at once, which is far quicker than asking about thousands in turn.
+pub fn Progress.tally(self) -> Tally {
+  var best = Map<Text, Int>()
+  for reached in @results {
+    best[reached.gathering] = max(best.get(reached.gathering) else 0, reached.ending.peanuts)
+  }
+
+  Tally { best }
 }
 
 pub fn Progress.has_seen(self, ending: Ending) -> Bool { @results.any(it => it.ending == ending) }
+
+pub type Tally { best: Map<Text, Int> }
+
+pub fn Tally.peanuts(self, gathering: Str) -> Int { @best.get(gathering) else 0 }
+
+pub fn Tally.is_won(self, gathering: Str) -> Bool { @peanuts(gathering) == most_peanuts }

@@ -71,6 +71,10 @@ export async function withTab(steps) {
       await send("Emulation.setDeviceMetricsOverride", { width, height, deviceScaleFactor: 1, mobile: false });
       await send("Emulation.setEmulatedMedia", { features: [{ name: "prefers-reduced-motion", value: "reduce" }] });
       await send("Storage.clearDataForOrigin", { origin, storageTypes: "local_storage" });
+      await reload();
+    }
+
+    async function reload() {
       await send("Page.navigate", { url: origin });
       await run(async () => {
         while (!document.querySelector(".relative")) await new Promise(requestAnimationFrame);
@@ -82,6 +86,11 @@ export async function withTab(steps) {
       await new Promise(requestAnimationFrame);
     }, selector, text);
 
+    const fill = (selector, value) => run((selector, value) => {
+      const field = Object.assign(document.querySelector(selector), { value });
+      for (const type of ["input", "change"]) field.dispatchEvent(new Event(type, { bubbles: true }));
+    }, selector, value);
+
     async function pressTab() {
       for (const type of ["keyDown", "keyUp"]) {
         await send("Input.dispatchKeyEvent", { type, key: "Tab", code: "Tab", windowsVirtualKeyCode: 9 });
@@ -91,7 +100,7 @@ export async function withTab(steps) {
     const screenshot = async clip =>
       (await send("Page.captureScreenshot", { clip: { ...clip, scale: 1 }, optimizeForSpeed: true })).data;
 
-    await steps({ open, run, click, pressTab, screenshot });
+    await steps({ open, reload, run, click, fill, pressTab, screenshot });
   } finally {
     tell("Browser.close");
     await closed;
