@@ -154,6 +154,16 @@ test "a number that's no invitation's is refused beside the field, and the game 
   expect tab.is_visible("Now: Tea") and tab.is_visible("Parlor, with 3-ton elephant")
 }
 
+test "a refusal is in view on a phone, though the field was at the foot of the screen" {
+  set_time_limit(120s)
+  tab = open_tab("/")
+  tab.resize(390, 664)
+  type_invitation(tab, "Supper", "0")
+  album = tab.bounding_box(css("dialog"))
+  refusal = tab.bounding_box(css(".lookup [role=alert]"))
+  expect refusal.height > 0.0 and refusal.y + refusal.height <= album.y + album.height
+}
+
 fn half_played_in(tab: BrowserTab) -> List<Text> { tab.texts(css(".half-played button")) }
 
 fn is_at_course(tab: BrowserTab, place: Int) -> Bool {

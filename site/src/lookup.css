@@ -1,4 +1,5 @@
 .lookup { display: flex; flex-flow: row wrap; align-items: end; gap: 0.3rem 0.6rem }
 label { width: 7rem }
 select, input, button { border: 1px solid var(--ink); background-color: white }
-p { margin: 0 0 0.4rem; color: #b3202f }
+button { align-self: end }
+p { margin: 0 0 0.4rem; color: #b3202f; scroll-margin-bottom: 1rem }

@@ -7,10 +7,9 @@ pub view Lookup(on.find: Invitation) {
   var is_refused = false
 
   fn submit() {
-    match read_number(@typed) {
-      some(number) => on.find(Invitation { kind: @kind, number })
-      none => @is_refused = true
-    }
+    if read_number(@typed) is some(number) { return on.find(Invitation { kind: @kind, number }) }
+    @is_refused = true
+    Window.scroll_into_view("number-refusal")  // On a phone, it's below the field.
   }
 
   <form class="lookup" on.submit={submit()}>
