@@ -11,7 +11,7 @@ It's a page of HTML and SVG, written in Stet. Stet's pages are experimental, and
 
 ## How to play
 
-Choose a move, and then the people who make it. Each move takes one course, and people change rooms between courses, as the strip under your cards shows.
+Choose a move, and then the people who make it. Each move takes one course, and people change rooms between courses, as the timetable shows.
 
 - **A whisper** tells one person, and makes the two allies. Anyone in the room who already knows will notice it.
 - **A glance** reaches the next room, but means something only to a person who knows.

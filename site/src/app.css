@@ -36,6 +36,15 @@ main {
 .intro strong { color: var(--gold) }
 .best { display: inline-flex; margin-right: 0.4em; vertical-align: top }
 
+/* A laptop has width to spare and no height, so the timetable goes beside the house. */
+@media (width >= 1200px) and (height < 820px) {
+  .page { max-width: max(79.5rem, 200dvh - 2rem) }
+  .play { display: grid; grid-template-columns: 8.8rem minmax(0, 1fr); align-items: start }
+  .play > :global(*) { grid-column: 2 }
+  .play > .intro { grid-column: 1 / -1 }
+  .play > :global(ol) { grid-area: 2 / 1 / 4 }
+}
+
 @media (width < 1060px) {
   main { grid-template-columns: minmax(0, 1fr) }
 }

@@ -26,7 +26,7 @@ pub view Help(on.close) {
       }
     </dl>
     <p>
-      "People change rooms between courses, and the strip under your cards shows where they’ll be. "
+      "People change rooms between courses, and the timetable shows where they’ll be. "
       "Keep an eye on Pip and Vivian, who don’t wait to be asked."
     </p>
     <shortcuts.Sheet class="keys" commands={commands.all}/>

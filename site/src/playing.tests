@@ -1,5 +1,5 @@
 // Steps that the page tests share.
-import test_tabs { BrowserTab, css }
+import test_tabs { BoundingBox, BrowserTab, css }
 import ./family { Person }
 import ./moves { Card, Move }
 import ./prompts
@@ -42,4 +42,11 @@ pub fn type_invitation(tab: BrowserTab, kind: Str, number: Str) {
   tab.type("Kind", kind)
   tab.type("Number", number)
   tab.click("Open")
+}
+
+pub fn is_within(inner: BoundingBox, outer: BoundingBox) -> Bool {
+  outer.x <= inner.x
+    and outer.y <= inner.y
+    and inner.x + inner.width <= outer.x + outer.width
+    and inner.y + inner.height <= outer.y + outer.height
 }
