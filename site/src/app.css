@@ -36,6 +36,8 @@ main {
 .intro strong { color: var(--gold) }
 .best { display: inline-flex; margin-right: 0.4em; vertical-align: top }
 
+#below-cards { display: none }
+
 /* A laptop has width to spare and no height, so the timetable goes beside the house. */
 @media (width >= 1200px) and (height < 820px) {
   .page { max-width: max(79.5rem, 200dvh - 2rem) }
@@ -55,4 +57,7 @@ main {
   .tool { gap: 0.2rem; padding-inline: 0.2rem; font-size: 0.85rem }
   .intro { font-size: 0.9rem }
   .controls { position: sticky; bottom: 0; z-index: 2; padding: 0.6rem }
+
+  /* Scrolling to this shows the cards, and enough above them to take in every guest. */
+  #below-cards { display: block; margin-top: -0.6rem; scroll-margin-top: min(99dvh, 100vw + 16rem) }
 }

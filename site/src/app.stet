@@ -23,6 +23,13 @@ fn hear_key(event: KeyEvent) {
   if not event.repeat { commands.run(request) }
 }
 
+// On a phone the cards lie over the kitchen and the porch, until the page is scrolled past them.
+task uncover_guests {
+  restart on game.draft
+
+  if game.draft is not none { Window.scroll_into_view("below-cards") }
+}
+
 view Page() {
   <div class="light page" on.keydown={hear_key(event)}>
     <header>
@@ -41,6 +48,7 @@ view Page() {
             <Hand/>
           }
         </section>
+        <div id="below-cards"></div>
         <Timetable/>
       </div>
       <aside><Minds/><Diary/></aside>

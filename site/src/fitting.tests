@@ -1,6 +1,6 @@
 // What's in view on small screens.
 import test_tabs { BoundingBox, BrowserTab, css, open_tab }
-import ./playing { follow_hint, is_within, open_gathering }
+import ./playing { follow_hint, is_within, open_gathering, pick, pick_card }
 
 with test_tabs
 
@@ -25,6 +25,53 @@ test "on a laptop, the house, the cards and the timetable are all in view, all t
   while tab.count(css(".finale")) == 0 {
     expect tab.count(css(".timetable li")) == 6 and tab.count(css(".move")) == 5
     expect_in_view_and_apart(tab.bounding_boxes(css("h1, .stage, .move, .timetable li")), laptop)
+    follow_hint(tab)
+  }
+}
+
+const phone = BoundingBox { x: 0.0, y: 0.0, width: 390.0, height: 664.0 }
+
+fn expect_guests_uncovered(tab: BrowserTab) {
+  expect tab.count(css(".relative button")) == 6
+  cards = tab.bounding_box(css(".controls"))
+  expect is_within(tab.bounding_box(css(".prompt")), phone)
+  expect tab.bounding_boxes(css(".move")).all(card => is_within(card, phone))
+  for guest in tab.bounding_boxes(css(".relative button")) {
+    expect is_within(guest, phone) and not guest.overlaps(cards)
+  }
+}
+
+test "on a phone, a whisper can be made with no scrolling once its card is picked" {
+  set_time_limit(120s)
+  tab = open_on(phone, "The Centenary")
+  expect tab.bounding_box(css(".relative.of-felix")).overlaps(tab.bounding_box(css(".controls")))
+  pick_card(tab, :whisper)
+  expect tab.is_visible("Who whispers?")
+  expect_guests_uncovered(tab)
+  house = tab.bounding_box(css(".stage"))
+  for name in ["Walter", "June"] {
+    tab.tap("{name}, in the parlor")
+    expect tab.bounding_box(css(".stage")) == house
+  }
+
+  expect tab.has_text(css(".prompt"), "Walter whispers to June")
+}
+
+test "on a phone, every guest is uncovered at each pick, wherever the page was scrolled to" {
+  set_time_limit(120s)
+  tab = open_on(phone, each("The Centenary", "Banquet 1"))
+  while tab.count(css(".finale")) == 0 {
+    tab.click(css(".diary h2"))
+    tab.press("t")
+    expect_guests_uncovered(tab)
+
+    // A refusal makes the prompt longer, and a glance's is the longest.
+    if tab.is_enabled(css(".is-glance")) {
+      pick_card(tab, :glance)
+      pick(tab, :june)
+      expect_guests_uncovered(tab)
+    }
+
     follow_hint(tab)
   }
 }
