@@ -50,7 +50,7 @@ async function checkFocused(tab, place) {
     control.scrollIntoView({ block: "center" });
     const box = control.getBoundingClientRect();
     return {
-      name: control.ariaLabel ?? control.textContent.slice(0, 30),
+      name: control.ariaLabel ?? (control.labels?.[0] ?? control).textContent.slice(0, 30),
       clip: {
         x: Math.round(box.x + scrollX) - reach,
         y: Math.round(box.y + scrollY) - reach,
@@ -104,7 +104,11 @@ await withTab(async tab => {
     await check("in the rules", "Close");
     await tab.click("dialog button", "Close");
     await tab.click("nav button", "Gatherings");
-    await check("in the album", "Sunday Tea", "The Centenary");
+    await tab.click(".invitation", "Dinner 1");
+    await play(tab, "wait");
+    await tab.click("nav button", "Gatherings");
+    await tab.click("dialog button", "Open");
+    await check("in the album", "Sunday Tea", "The Centenary", "Banquet 1", "Number", "Open");
 
     await tab.click(".invitation", "Vivian Drops In");
     await play(tab, "wait");
