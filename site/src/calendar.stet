@@ -1,6 +1,7 @@
 // Which gathering a title means, and which one to play next.
+import ./endings { most_peanuts }
 import ./gatherings { Gathering }
-import ./invitations { Invitation, Kind }
+import ./invitations { Invitation, Kind, Number }
 import ./progress { Progress }
 import ./shelf { Shelf }
 
@@ -11,15 +12,32 @@ pub fn find(title: Str) -> Gathering? {
 
 // How many of a kind have three peanuts.
 pub fn count_won(achieved: Progress, kind: Kind) -> Int {
+  claim result == kind.invitations().count(it => is_won(achieved, it))
+
   tally = achieved.tally()
   kind.invitations().count(it => tally.is_won(it.title()))
 }
 
 // The lowest number that's short of three peanuts, or 1 if none is.
 pub fn offer(achieved: Progress, kind: Kind) -> Invitation {
+  claim result.kind == kind
+  claim every number: Number {
+    if number < result.number { is_won(achieved, Invitation { kind, number }) }
+  }
+
+  // One that's won is offered only if they all are.
+  claim if is_won(achieved, result) {
+    result.number == 1 and (every number: Number { is_won(achieved, Invitation { kind, number }) })
+  }
+
   tally = achieved.tally()
-  kind.invitations().first_where(it => not tally.is_won(it.title()))
-    else Invitation { kind, number: 1 }
+  listed = kind.invitations()
+  prove every number: Number { listed[number - 1] == Invitation { kind, number } }
+  listed.first_where(it => not tally.is_won(it.title())) else Invitation { kind, number: 1 }
+}
+
+spec fn is_won(achieved: Progress, invitation: Invitation) -> Bool {
+  achieved.peanuts(invitation.title()) == most_peanuts
 }
 
 // These are in order of kind, and then of number.

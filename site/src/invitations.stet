@@ -29,17 +29,25 @@ const deals: List<Int> =
 pub fn read_number(typed: Str) -> Number? { Number.of(try unicode.trim(typed).parse_digits(10)) }
 
 pub fn Kind.invitations(self) -> List<Invitation> {
+  claim result.size == 999
+  claim every at in 0..999 { result[at].kind == self and result[at].number == at + 1 }
+
   List.filled_by(last_number, at => Invitation { kind: self, number: at + 1 })
 }
 
 pub fn Invitation.title(self) -> Text { "{@kind.title} {@number}" }
 
 pub fn Invitation.next(self) -> Invitation? {
+  claim (result is none) == (@number == 999)
+  claim if result is some(next) { next.kind == @kind and next.number == @number + 1 }
+
   Invitation { kind: @kind, number: try Number.of(@number + 1) }
 }
 
 // A title has one spelling, so "Supper 017" isn't one.
 pub fn Invitation.from_title(title: Str) -> Invitation? {
+  claim if result is some(found) { found.title() == title }
+
   (word, digits) = title.cut(' ')
   kind = try Kind.all.first_where(it => it.title == word)
   named = Invitation { kind, number: try Number.of(try (try digits).to_int()) }

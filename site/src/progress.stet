@@ -44,8 +44,18 @@ pub fn Progress.peanuts(self, gathering: Str) -> Int {
 
 // Every title's peanuts at once, which is far quicker than asking about thousands in turn.
 pub fn Progress.tally(self) -> Tally {
+  claim every title: Text { result.peanuts(title) == @peanuts(title) }
+
   var best = Map<Text, Int>()
-  for reached in @results {
+  for at, reached in @results {
+    invariant every kept in @results[..at] {
+      kept.ending.peanuts <= (best.get(kept.gathering) else 0)
+    }
+
+    invariant every title, most in best {
+      any kept in @results[..at] { kept.gathering == title and kept.ending.peanuts == most }
+    }
+
     best[reached.gathering] = max(best.get(reached.gathering) else 0, reached.ending.peanuts)
   }
 
