@@ -52,6 +52,7 @@ pub fn Progress.tally(self) -> Tally {
       kept.ending.peanuts <= (best.get(kept.gathering) else 0)
     }
 
+    // Each title's best was earned by one of its endings.
     invariant every title, most in best {
       any kept in @results[..at] { kept.gathering == title and kept.ending.peanuts == most }
     }
