@@ -11,7 +11,7 @@ test "the album keeps the best result and every ending, and a reload goes on fro
   tab.reload()
   expect tab.is_visible("Now: Sherry")
   tab.click("Gatherings")
-  expect tab.count(css(".invitation:first-child .earned")) == 3
+  expect tab.count(css(".invitations > :first-child .earned")) == 3
   expect tab.count(css(".invitation .earned")) == 3
   expect tab.is_visible("Endings found: 2 of 7")
   expect tab.texts(css("dl :not(.unseen) dt"))
@@ -70,7 +70,7 @@ test "an album that's already saved still shows every gathering's peanuts and ev
   expect tab.is_visible("Now: Juice")
   tab.click("Gatherings")
   for at, peanuts in [3, 3, 1, 1, 2, 1, 3] {
-    expect tab.count(css(".invitation:nth-child({at + 1}) .earned")) == peanuts
+    expect tab.count(css(".invitations > :nth-child({at + 1}) .earned")) == peanuts
   }
 
   expect tab.is_visible("Endings found: 7 of 7")
@@ -88,7 +88,7 @@ test "a damaged save is an empty album" {
 fn peanuts_shown(tab: BrowserTab) -> List<Int> {
   List.filled_by(
     gatherings.all.size,
-    at => tab.count(css(".invitation:nth-child({at + 1}) .earned")),
+    at => tab.count(css(".invitations > :nth-child({at + 1}) .earned")),
   )
 }
 

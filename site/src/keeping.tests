@@ -38,8 +38,8 @@ test "a finished game isn't kept, unless its last move is undone" {
   tab.reload()
   expect tab.is_visible(if is_undone { "Now: Scones" } else { "Now: Sherry" })
   tab.click("Gatherings")
-  expect tab.count(css(".invitation:first-child .earned")) == 3
-  tab.click(css(".invitation:first-child"))
+  expect tab.count(css(".invitations > :first-child .earned")) == 3
+  tab.click(css(".invitations > :first-child"))
   expect tab.is_visible(if is_undone { "Now: Scones" } else { "Now: Coats off" })
 }
 
@@ -106,7 +106,7 @@ test "a kept game that's damaged or isn't allowed begins again, and nothing else
   open_gathering(tab, "The Centenary")
   expect_position(tab, "Gherkins", 1)
   tab.click("Gatherings")
-  expect tab.count(css(".invitation:first-child .earned")) == 3
+  expect tab.count(css(".invitations > :first-child .earned")) == 3
 }
 
 test "neither a card that's only been picked up nor a hint is kept" {
