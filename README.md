@@ -78,7 +78,7 @@ These are only tested.
 
 - Which reason is given for a refusal, and who speaks if two could. Whole games are compared with a separate plain model, which works out every thought, refusal, speaker and ending for itself. They're played in the seven gatherings and in thousands of made-up ones, which reach every ending, and in which Pip and Vivian each speak as a course begins.
 - The hints. At every position of all seven gatherings, and of some hundreds of short made-up ones, a hint's plan really wins, and a hint gives up only when there's no way to win. Every gathering can be won by following them. The number of moves to undo is compared with a search that takes no shortcuts, in random games of the seven and of nine invitations.
-- The invitations. Each rule under Invitations is tried on all 2,997, and one hash pins every word and room of them. That none can be won with a card left over is found by playing out every game that the hints wouldn't give up on. Which gathering Next and a reload lead to, the list of half-played invitations and the reading of a typed number are tested by examples.
+- The invitations. What every invitation has to be is tried on all 2,997, and one hash pins every word and room of them. That none can be won with a card left over is found by playing out every game that the hints wouldn't give up on. Which gathering Next and a reload lead to, the list of half-played invitations and the reading of a typed number are tested by examples.
 - The speed. No hint in an invitation has more than 15,000 moves to try. The page, the album, and the three largest Banquets and their hints are timed in Chromium, with every invitation half played and every ending saved for each. The slowest, the album, takes about 0.3 seconds.
 - Saving and coming back. Made-up games are written, read and compared at every position. On the page, a game of each gathering is read back with every guest's thoughts at every step of Undo, and random runs of moves, Undo, Restart, the album and reloads are compared with a model. Saves are drawn with entries that are misspelled, misshapen or cut short.
 - That the timetable, goals, glasses, faces and panel agree with the house as it's drawn, in each pause and after it, through two games of each gathering.

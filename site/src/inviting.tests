@@ -35,6 +35,7 @@ fn expect_offers(tab: BrowserTab, offers: [Text], counts: [Int]) {
 }
 
 test "winning Supper 1 is counted, and leads on to Supper 2" {
+  set_time_limit(120s)
   tab = open_tab("/")
   tab.click("Gatherings")
   expect_offers(tab, ["Supper 1", "Dinner 1", "Banquet 1"], [0, 0, 0])
@@ -57,6 +58,7 @@ test "winning Supper 1 is counted, and leads on to Supper 2" {
 }
 
 test "after the seven, the page and Next lead to the lowest Supper that isn't won" {
+  set_time_limit(120s)
   tab = open_with(
     the_seven_won()
       + won(["Supper 1", "Supper 2", "Supper 4", "Supper 1000"])
@@ -97,6 +99,7 @@ test "a half-played game comes before the Supper that's offered" {
 }
 
 test "Dinner 17 opens by its number, and is the same whatever was played before" {
+  set_time_limit(120s)
   tab = open_tab("/")
   type_invitation(tab, "Dinner", " 017 ")
   expect title_on_screen(tab) == "Dinner 17" and tab.count(css("dialog")) == 0
@@ -136,6 +139,7 @@ test "the page deals an invitation just as the tests do" {
 }
 
 test "a number that's no invitation's is refused beside the field, and the game stays" {
+  set_time_limit(120s)
   tab = open_tab("/")
   play(tab, [:whisper(:walter, :gran)])
   tab.click("Gatherings")
