@@ -20,6 +20,20 @@ Choose a move, and then the people who make it. Each move takes one course, and 
 
 Pick a face to read that relative's nested thoughts, and what it would take for them to speak. There are seven endings. The best needs a toast when everyone is in the room, everyone knows already, and nobody proud heard last. Undo is free, and Hint gives a next move for as long as the best ending is within reach. After that, it gives the fewest moves that you have to undo.
 
+## Redo
+
+The page remembers the last move that you made in each course of the gathering on screen, waits and toasts included. So you can undo several moves, change one and redo the rest.
+
+- Redo, or the Y key, makes the move that's remembered for the course that's next to be played, with the same card and people. It's a move like any other: it has its pause and its diary entry, it's kept, its ending counts, and one Undo takes it back.
+- It puts back a card that's been picked up, clears a hint, and doesn't wait for a pause to end.
+- It's disabled when the evening is over, or when that course has no remembered move.
+- Undo, Restart and "Play it again" forget nothing. A different move replaces the one for its own course, and the later courses keep theirs.
+- A reload, or going to another gathering, forgets all but the moves of the kept game.
+- Undoing some moves and redoing as many leads back to just the same game, down to every thought.
+- Hints take no notice of what's remembered.
+
+On a phone, Hint, Undo and Redo stay in view, and cover no guest or thought bubble once a card is picked. Going to another gathering shows its title and introduction.
+
 ## Invitations
 
 A Supper has four guests and four courses, a Dinner five of each, and a Banquet six. Each kind is numbered from 1 to 999, and a title such as "Dinner 17" means the same gathering for every player, for good. Every invitation:
@@ -102,6 +116,9 @@ One rule is checked whenever a gathering is made: it lists no guest twice, and h
 - The keyboard's focus ring has a contrast of at least 3 to 1 against what's behind it. In the house it's black on a white band, since no one color would do.
 - On a wide, short screen such as 1366 by 650, the timetable is beside the house, so that both are in view with the cards.
 - On a phone's screen such as 390 by 664, picking a card scrolls the page just far enough to show every guest above the cards.
+- After an earlier move has been changed, a remembered one may not be allowed, because its card is spent or whoever makes it doesn't know yet. Redo then stays enabled, and pressing it names the move and says why not. It still puts back a card, clears a hint and ends a pause, but nothing is played or forgotten.
+- Redo, like Undo, leaves the panel on whoever's thoughts you were reading.
+- Picking the current gathering in the album isn't going to another, so Redo forgets nothing.
 - The album lists an invitation as half played only if its kept game would come back.
 - A shortcut acts once, however long its key is held.
 
