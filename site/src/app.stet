@@ -79,6 +79,9 @@ view Toolbar() {
     <button class="tool" disabled={not game.can_undo} on.click={game.take_back()}>
       <Icon name={icons.undo_2}/>"Undo"
     </button>
+    <button class="tool" disabled={not game.can_redo} on.click={game.redo()}>
+      <Icon name={icons.redo_2}/>"Redo"
+    </button>
     <button class="tool" disabled={not game.can_undo} on.click={game.start_again()}>
       <Icon name={icons.rotate_ccw}/>"Restart"
     </button>

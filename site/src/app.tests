@@ -168,7 +168,8 @@ test "of all that the toolbar leads to, only Undo and Restart take back a gather
   play(tab, [:remark(:walter), :wait])
   diary = tab.texts(css(".diary li"))
 
-  tools = tab.texts(css("nav button")).filter(tool => tool != "Undo" and tool != "Restart")
+  expect tab.is_disabled("Redo")
+  tools = tab.texts(css("nav button:enabled")).filter(tool => tool != "Undo" and tool != "Restart")
   tab.click(tools[each(0..tools.size)])
   choices = tab.texts(css("dialog button"))
   if not choices.is_empty() {

@@ -15,6 +15,9 @@ pub view Prompt() {
       {prompts.rule(draft.card)}
     } else if game.hint is some(hint) {
       "The elephant murmurs: " <strong>"“{prompts.murmur(hint)}”"</strong>
+    } else if game.refused_redo is some(refused) {
+      "Can’t redo “{prompts.suggestion(refused.move)}” "
+      <strong class="refusal">{prompts.excuse(refused.refusal)}</strong>
     } else if story.so_far(game.on_stage).last() is some(latest) {
       {latest}
       if game.has_one_move_left { <strong>" This is your last move."</strong> }

@@ -3,7 +3,7 @@ import widgets/shortcuts { Command }
 import ./game
 import ./moves { Card }
 
-pub type Request = choose(Card) | put_back | undo | hint
+pub type Request = choose(Card) | put_back | undo | redo | hint
 
 pub const all: List<Command<Request>> = [
   Command { id: :choose(:whisper), label: "Whisper", keys: "w" },
@@ -12,6 +12,7 @@ pub const all: List<Command<Request>> = [
   Command { id: :choose(:toast), label: "Toast", keys: "t" },
   Command { id: :put_back, label: "Put the card back", keys: "escape" },
   Command { id: :undo, label: "Undo", keys: "u" },
+  Command { id: :redo, label: "Redo", keys: "y" },
   Command { id: :hint, label: "Hint", keys: "h" },
 ]
 
@@ -20,6 +21,7 @@ pub fn run(request: Request) {
     :choose(card) => game.choose_card(card)
     :put_back => game.put_card_back()
     :undo => game.take_back()
+    :redo => game.redo()
     :hint => game.ask_for_hint()
   }
 }

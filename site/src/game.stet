@@ -8,6 +8,7 @@ import ./family { Person }
 import ./gatherings { Gathering }
 import ./moves { Card, Move, Refusal }
 import ./progress { Progress, Result }
+import ./recall { Recall }
 import ./shelf { Shelf }
 
 const replay_time = 2400ms
@@ -18,18 +19,23 @@ pub data Draft { card: Card, people: List<Person> = [], refusal: Refusal? = none
 // A move takes effect at once, but the page lingers on it for a moment before people walk on.
 pub data Replay { beat: Beat, scene: Evening }
 
+// A remembered move that Redo couldn't make, since an earlier move has been changed.
+pub data RefusedRedo { move: Move, refusal: Refusal }
+
 pub var gathering = gatherings.all[0]
 
 // This is a course ahead of the house during a replay, so views are only given `on_stage`.
 var evening = Evening(@gathering)
 pub var draft: Draft? = none
 pub var hint: Hint? = none
+pub var refused_redo: RefusedRedo? = none
 pub var replay: Replay? = none
 pub var thinker = @evening.party.guests[0]
 
 // What was known before the move that has just been made, so that new thoughts can stand out.
 pub var known_before = @evening.party.known
 var history = undo.History<Evening>.new()
+var recall = Recall()
 
 live saved = storage.slot("progress", Progress {}, from_text: Progress.from_save)
 live kept = storage.slot("games", Shelf {}, from_text: Shelf.from_save)
@@ -43,6 +49,7 @@ pub live shelved = @kept.value
 pub live on_stage = @replay?.scene else @evening
 pub live has_one_move_left = @evening.courses_to_come.is_empty() and not @evening.is_over
 pub live can_undo = @history.can_undo()
+pub live can_redo = @recall.next_move(@evening) is not none
 
 task resume {
   left_at = @opened_here.found else @opened_last.value
@@ -51,6 +58,7 @@ task resume {
 
 // Brings back a gathering's half-played game, or else begins it.
 pub fn open(chosen: Gathering) {
+  if chosen.title != @gathering.title { @recall = Recall() }
   @gathering = chosen
   @opened_here.set(@gathering.title)
   @opened_last.set(@gathering.title)
@@ -68,12 +76,22 @@ fn set_out(positions: [Evening]) {
   @thinker = @gathering.insiders[0]
   @history.clear()
   for earlier in positions[..positions.size - 1] { @history.record(earlier) }
+  @recall.note(@evening)
   tidy_up()
 }
 
 pub fn take_back() {
   if @history.undo(edit @evening) { keep_game() }
   tidy_up()
+}
+
+pub fn redo() {
+  move = @recall.next_move(@evening) else return
+  refusal = @evening.refusal(move.card(), move.people()) else return play(move)
+  put_card_back()
+  @hint = none
+  @replay = none
+  @refused_redo = RefusedRedo { move, refusal }
 }
 
 pub fn ask_for_hint() {
@@ -121,6 +139,7 @@ fn play(move: Move) {
   scene = @evening.just_after(move) catch _ { panic("the move was checked") }
   @history.record(@evening)
   @evening.play(move) catch _ { panic("the move was checked") }
+  @recall.note(@evening)
   keep_game()
   if @evening.ending() is some(ending) { remember(Result { gathering: @gathering.title, ending }) }
   was_toasted = move is :toast(asked) and scene.announcement?.speaker == asked
@@ -147,6 +166,7 @@ action linger(scene: Evening) {
 fn tidy_up() {
   @draft = none
   @hint = none
+  @refused_redo = none
   @replay = none
   @known_before = @evening.party.known
 }

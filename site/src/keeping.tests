@@ -1,16 +1,11 @@
 import random
-import test_tabs { BrowserTab, css, open_tab, role, wait }
+import test_tabs { css, open_tab, wait }
 import ./advice
 import ./evening { Evening }
-import ./family { Person }
 import ./gatherings
-import ./playing { open_gathering, pick, pick_card, play }
+import ./playing { expect_position, open_gathering, pick, pick_card, play, whole_picture }
 
 with test_tabs
-
-fn expect_position(tab: BrowserTab, course: Str, tons: Int) {
-  expect tab.is_visible("Now: {course}") and tab.is_visible("Parlor, with {tons}-ton elephant")
-}
 
 test "a reload brings back the game, its diary and every step of Undo" {
   tab = open_tab("/")
@@ -149,18 +144,6 @@ test "a tab that makes no move in a gathering leaves another tab's game of it al
   expect_position(first, "Soup", 3)
 }
 
-// What the page shows with each guest's thoughts open in turn.
-fn whole_picture(tab: BrowserTab, guests: [Person]) -> List<Text> {
-  wait(3s)
-  var screens = List<Text>()
-  for guest in guests {
-    tab.click(role(:tab, guest.title))
-    screens.push(tab.screen())
-  }
-
-  screens
-}
-
 test "a game comes back exactly as it was left, down to every thought and every step of Undo" {
   set_time_limit(120s)
   index = each(0..gatherings.all.size)
@@ -178,8 +161,12 @@ test "a game comes back exactly as it was left, down to every thought and every 
   play(tab, [:wait])
   open_gathering(tab, gathering.title)
   for moves_made, picture in reverse pictures {
-    if moves_made % 2 == 1 { tab.reload() }
-    expect whole_picture(tab, gathering.guests) == picture
+    is_reloaded = moves_made % 2 == 1
+    if is_reloaded { tab.reload() }
+    can_redo = moves_made < pictures.size - 1 and not is_reloaded
+    redo = if can_redo { "[Redo]" } else { "[Redo, disabled]" }
+    expect whole_picture(tab, gathering.guests)
+      == picture.map(screen => screen.replace("[Redo, disabled]", redo))
     if moves_made > 0 { tab.click("Undo") }
   }
 }

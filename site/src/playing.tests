@@ -1,5 +1,5 @@
 // Steps that the page tests share.
-import test_tabs { BoundingBox, BrowserTab, css }
+import test_tabs { BoundingBox, BrowserTab, css, role, wait }
 import ./family { Person }
 import ./moves { Card, Move }
 import ./prompts
@@ -35,6 +35,22 @@ pub fn follow_hints_to_the_end(tab: BrowserTab) {
 
 pub fn title_on_screen(tab: BrowserTab) -> Text {
   tab.texts(css(".intro strong")).join("").replace(".", "")
+}
+
+pub fn expect_position(tab: BrowserTab, course: Str, tons: Int) {
+  expect tab.is_visible("Now: {course}") and tab.is_visible("Parlor, with {tons}-ton elephant")
+}
+
+// What the page shows with each guest's thoughts open in turn.
+pub fn whole_picture(tab: BrowserTab, guests: [Person]) -> List<Text> {
+  wait(3s)
+  var screens = List<Text>()
+  for guest in guests {
+    tab.click(role(:tab, guest.title))
+    screens.push(tab.screen())
+  }
+
+  screens
 }
 
 pub fn type_invitation(tab: BrowserTab, kind: Str, number: Str) {

@@ -61,7 +61,7 @@ pub fn murmur(hint: Hint) -> Text {
   }
 }
 
-fn suggestion(move: Move) -> Text {
+pub fn suggestion(move: Move) -> Text {
   match move {
     :whisper(actor, other) => "Have {actor.title} whisper to {other.title}."
     :glance(actor, other) => "Have {actor.title} glance at {other.title}."
