@@ -1,6 +1,12 @@
 // Redo, on the page.
+import random
 import test_tabs { BrowserTab, css, open_tab, role, wait }
-import ./playing { expect_position, open_gathering, pick, pick_card, play }
+import ./advice
+import ./evening { Evening }
+import ./gatherings
+import ./moves { Move }
+import ./playing { expect_position, open_gathering, pick, pick_card, play, whole_picture }
+import ./story
 
 with test_tabs
 
@@ -196,4 +202,92 @@ test "Redo is beside Undo, and the Rules list its key" {
   tab.click("Rules")
   at = tab.texts(css(".keys dt")).find("Redo") else panic("Redo isn't listed")
   expect tab.texts(css(".keys dd"))[at] == "Y"
+}
+
+test "each tab remembers its own moves, and takes in a game that it brings back from another" {
+  (first, second) = (open_tab("/"), open_tab("/"))
+  play(first, [:whisper(:walter, :gran), :wait, :toast(:walter)])
+  expect second.is_disabled("Redo")
+  play(second, [:whisper(:walter, :june)])
+  open_gathering(first, "Sunday Tea")
+  undo(first, 1)
+  for _ in 0..3 { first.click("Redo") }
+  expect diary(first)[0].starts_with("Coats off. Walter whispers to June")
+  expect diary(first).size == 3 and ending(first) != "" and second.is_disabled("Redo")
+}
+
+test "undoing any number of moves and redoing as many leads back to the game, and every thought" {
+  set_time_limit(120s)
+  gathering = gatherings.all[each(0..gatherings.all.size)]
+  winning = advice.plan(Evening(gathering)) else panic("there's no way to win")
+  tab = open_tab("/")
+  tab.set_reduced_motion(true)  // Otherwise each step waits for the family to finish walking.
+  open_gathering(tab, gathering.title)
+  for made, move in winning {
+    play(tab, [move])
+    picture = whole_picture(tab, gathering.guests)
+    (fresh, saved) = (tab.texts(css(".fresh")), tab.stored(:local, "games"))
+    for count in 1..=made + 1 {
+      for _ in 0..count { tab.press("u") }
+      for _ in 0..count { tab.press("y") }
+      wait(3s)
+      expect tab.screen() == picture.last() and tab.texts(css(".fresh")) == fresh
+      expect tab.stored(:local, "games") == saved
+    }
+
+    expect whole_picture(tab, gathering.guests) == picture
+  }
+}
+
+// The model remembers a move under its course's name, and plays each game over from the start.
+test "any run of moves, Undo, Redo, Restart and the album leaves the game where it should be" {
+  set_time_limit(120s)
+  index = each(0..gatherings.all.size)
+  gathering = gatherings.all[index]
+  var dice = random.new(u64(index)), made = List<Move>(), remembered = Map<Text, Move>()
+  var game = Evening(gathering)
+  tab = open_tab("/")
+  open_gathering(tab, gathering.title)
+  for _ in 0..80 {
+    course = copy game.party.course.title
+    match dice.below(16) {
+      0 => {
+        open_gathering(tab, gatherings.all[(index + 1) % gatherings.all.size].title)
+        open_gathering(tab, gathering.title)
+        if game.is_over { made.clear() }
+        remembered.retain((name, _) => gathering.courses[..made.size].any(it => it.title == name))
+      }
+      1 | 2 if not made.is_empty() => {
+        tab.click("Restart")
+        made.clear()
+      }
+      3..=6 => {
+        tab.press("u")
+        _ = made.pop()
+      }
+      7..=11 if not game.is_over => {
+        options = advice.legal_moves(game)
+        move = options[dice.below(options.size)]
+        play(tab, [move])
+        made.push(move)
+        remembered[course] = move
+      }
+      else => {
+        tab.press("y")
+        if not game.is_over and remembered.get(course) is some(move) {
+          is_allowed = advice.legal_moves(game).has(move)
+          expect prompt(tab).starts_with("Can’t redo") == not is_allowed
+          if is_allowed { made.push(move) }
+        }
+      }
+    }
+
+    game = Evening(gathering)
+    for move in made { game.play(move) }
+    expect tab.is_enabled("Redo") == (not game.is_over and remembered.has(game.party.course.title))
+    wait(3s)
+    expect tab.is_visible("Now: {game.party.course.title}")
+    expect diary(tab).map(entry => entry.cut_text(". ").1 else "").join("|")
+      == story.so_far(game).join("|").replace("\n", " ")
+  }
 }
