@@ -52,12 +52,32 @@ main {
 }
 
 @media (width < 620px) {
-  .page { padding-inline: 0.5rem }
-  nav { flex: 1 0 100%; justify-content: space-between }
-  .tool { gap: 0.2rem; padding-inline: 0.2rem; font-size: 0.85rem }
+  .page { --toolbar: 3rem; padding-inline: 0.5rem }
+
+  /* The header has no box of its own, so the toolbar sticks all the way down the page. */
+  header { display: contents }
+
+  nav {
+    position: sticky;
+    top: 0;
+    z-index: 3;
+    flex-wrap: nowrap;
+    height: var(--toolbar);
+    margin-inline: -0.5rem;
+    padding: 0.3rem 0.5rem;
+    background: var(--night);
+  }
+
+  .tool { flex: auto; flex-direction: column; gap: 0; padding: 0; font-size: 0.85rem }
+  main { margin-top: 0 }
+  main :global(:is(button, [tabindex])) { scroll-margin-top: var(--toolbar) }
   .intro { font-size: 0.9rem }
   .controls { position: sticky; bottom: 0; z-index: 2; padding: 0.6rem }
 
   /* Scrolling to this shows the cards, and enough above them to take in every guest. */
-  #below-cards { display: block; margin-top: -0.6rem; scroll-margin-top: min(99dvh, 100vw + 16rem) }
+  #below-cards {
+    display: block;
+    margin-top: -0.6rem;
+    scroll-margin-top: min(99dvh, 100vw + 16rem + var(--toolbar));
+  }
 }

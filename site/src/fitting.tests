@@ -1,6 +1,6 @@
 // What's in view on small screens.
-import test_tabs { BoundingBox, BrowserTab, css, open_tab }
-import ./playing { follow_hint, is_within, open_gathering, pick, pick_card }
+import test_tabs { BoundingBox, BrowserTab, css, open_tab, wait }
+import ./playing { expect_position, follow_hint, is_within, open_gathering, pick, pick_card, play }
 
 with test_tabs
 
@@ -31,17 +31,24 @@ test "on a laptop, the house, the cards and the timetable are all in view, all t
 
 const phone = BoundingBox { x: 0.0, y: 0.0, width: 390.0, height: 664.0 }
 
+fn expect_tools_in_view(tab: BrowserTab) {
+  tools = ["Hint", "Undo", "Redo"].map(name => tab.bounding_box(name))
+  expect_in_view_and_apart(tools + [tab.bounding_box(css(".controls"))], phone)
+}
+
+// A guest's button takes in their thought bubble.
 fn expect_guests_uncovered(tab: BrowserTab) {
   expect tab.count(css(".relative button")) == 6
-  cards = tab.bounding_box(css(".controls"))
+  expect_tools_in_view(tab)
+  (toolbar, cards) = (tab.bounding_box(css("nav")), tab.bounding_box(css(".controls")))
   expect is_within(tab.bounding_box(css(".prompt")), phone)
   expect tab.bounding_boxes(css(".move")).all(card => is_within(card, phone))
   for guest in tab.bounding_boxes(css(".relative button")) {
-    expect is_within(guest, phone) and not guest.overlaps(cards)
+    expect is_within(guest, phone) and not guest.overlaps(cards) and not guest.overlaps(toolbar)
   }
 }
 
-test "on a phone, a whisper can be made with no scrolling once its card is picked" {
+test "on a phone, a whisper can be made, undone and redone with no scrolling once its card is picked" {
   set_time_limit(120s)
   tab = open_on(phone, "The Centenary")
   expect tab.bounding_box(css(".relative.of-felix")).overlaps(tab.bounding_box(css(".controls")))
@@ -55,6 +62,38 @@ test "on a phone, a whisper can be made with no scrolling once its card is picke
   }
 
   expect tab.has_text(css(".prompt"), "Walter whispers to June")
+  for tool in ["Undo", "Redo"] {
+    expect_tools_in_view(tab)
+    tab.tap(tool)
+    expect tab.bounding_box(css(".stage")) == house
+  }
+
+  wait(3s)
+  expect_position(tab, "Gherkins", 2)
+}
+
+test "on a phone, the toolbar clears the tallest thought bubble, even with the longest prompt" {
+  set_time_limit(120s)
+  tab = open_on(phone, "The Centenary")
+  play(tab, [:whisper(:walter, :june), :remark(:june), :glance(:vivian, :walter)])
+  tab.click(css(".diary h2"))
+  tab.press("g")
+  pick(tab, :felix)
+  expect tab.count(css(".in-parlor.of-walter .glimpse span")) == 3
+  expect tab.is_visible("Felix doesn’t know the secret yet.")
+  expect_guests_uncovered(tab)
+}
+
+test "on a phone, the toolbar stays in view at the foot of the page and at an ending" {
+  set_time_limit(120s)
+  tab = open_on(phone, "Sunday Tea")
+  play(tab, [:whisper(:walter, :gran)])
+  tab.scroll_by(css(".stage"), 0.0, 5000.0)
+  expect tab.bounding_box(css(".stage")).y < -200.0
+  expect is_within(tab.bounding_box(css("nav")), phone)
+  play(tab, [:toast(:walter)])
+  expect tab.count(css(".finale")) == 1
+  expect_tools_in_view(tab)
 }
 
 test "on a phone, every guest is uncovered at each pick, wherever the page was scrolled to" {
