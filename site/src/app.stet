@@ -30,6 +30,13 @@ task uncover_guests {
   if game.draft is not none { Window.scroll_into_view("below-cards") }
 }
 
+// Next is below the house, and on a phone the album can be opened from anywhere on the page.
+task show_introduction {
+  restart on game.gathering.title
+
+  Window.scroll("html", 0, 0)
+}
+
 view Page() {
   <div class="light page" on.keydown={hear_key(event)}>
     <header>

@@ -1,6 +1,9 @@
 // What's in view on small screens.
 import test_tabs { BoundingBox, BrowserTab, css, open_tab, wait }
-import ./playing { expect_position, follow_hint, is_within, open_gathering, pick, pick_card, play }
+import ./playing {
+  expect_position, follow_hint, follow_hints_to_the_end, is_within, open_gathering, pick, pick_card,
+  play, title_on_screen, type_invitation,
+}
 
 with test_tabs
 
@@ -112,5 +115,40 @@ test "on a phone, every guest is uncovered at each pick, wherever the page was s
     }
 
     follow_hint(tab)
+  }
+}
+
+fn expect_introduced(tab: BrowserTab, title: Str, screen: BoundingBox) {
+  expect title_on_screen(tab) == title
+  intro = tab.bounding_box(css(".intro"))
+  expect is_within(intro, screen)
+  expect not tab.bounding_boxes(css("nav, .controls")).any(other => other.overlaps(intro))
+}
+
+test "Next shows the new title and introduction on a phone, whichever way up it's held" {
+  set_time_limit(120s)
+  screen = each(phone, BoundingBox { ..phone, width: phone.height, height: phone.width })
+  tab = open_on(screen, "Sunday Tea")
+  type_invitation(tab, "Banquet", "2")
+  follow_hints_to_the_end(tab)
+  expect tab.bounding_box(css(".intro")).y < 0.0
+  tab.tap("Next: Banquet 3")
+  expect_introduced(tab, "Banquet 3", screen)
+}
+
+test "on a phone, the album shows another gathering's introduction, and leaves this one's place" {
+  set_time_limit(120s)
+  tab = open_on(phone, "The Centenary")
+  pick_card(tab, :whisper)
+  house = tab.bounding_box(css(".stage"))
+  expect house.y < 0.0
+  open_gathering(tab, "The Centenary")
+  expect tab.bounding_box(css(".stage")) == house
+  if each(true, false) {
+    open_gathering(tab, "Thin Walls")
+    expect_introduced(tab, "Thin Walls", phone)
+  } else {
+    type_invitation(tab, "Dinner", "17")
+    expect_introduced(tab, "Dinner 17", phone)
   }
 }
