@@ -36,7 +36,7 @@ main {
 .intro strong { color: var(--gold) }
 .best { display: inline-flex; margin-right: 0.4em; vertical-align: top }
 
-#below-cards { display: none }
+#above-prompt, #below-cards { display: none }
 
 /* A laptop has width to spare and no height, so the timetable goes beside the house. */
 @media (width >= 1200px) and (height < 820px) {
@@ -73,6 +73,8 @@ main {
   main :global(:is(button, [tabindex])) { scroll-margin-top: var(--toolbar) }
   .intro { font-size: 0.9rem }
   .controls { position: sticky; bottom: 0; z-index: 2; padding: 0.6rem }
+
+  #above-prompt { display: block; scroll-margin-top: calc(var(--toolbar) + 1rem) }
 
   /* Scrolling to this shows the cards, and enough above them to take in every guest. */
   #below-cards {

@@ -118,6 +118,24 @@ test "on a phone, every guest is uncovered at each pick, wherever the page was s
   }
 }
 
+test "on a phone, a hint or a refused Redo is brought into view, and only if it's out of view" {
+  set_time_limit(120s)
+  (tool, answer) = each(("Hint", "The elephant murmurs"), ("Redo", "Can’t redo"))
+  tab = open_on(phone, "The Centenary")
+  play(tab, [:whisper(:walter, :june), :remark(:june)])
+  tab.click("Restart")
+  play(tab, [:wait])
+  tab.scroll_by(css(".prompt"), 0.0, 5000.0)
+  expect tab.bounding_box(css(".prompt")).y < 0.0
+  tab.tap(tool)
+  expect tab.has_text(css(".prompt"), answer)
+  expect_in_view_and_apart(tab.bounding_boxes(css("nav, .prompt")), phone)
+
+  tab.scroll_by(css(".prompt"), 0.0, -5000.0)
+  tab.tap(tool)
+  expect_introduced(tab, "The Centenary", phone)
+}
+
 fn expect_introduced(tab: BrowserTab, title: Str, screen: BoundingBox) {
   expect title_on_screen(tab) == title
   intro = tab.bounding_box(css(".intro"))
