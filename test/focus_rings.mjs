@@ -112,8 +112,10 @@ await withTab(async tab => {
 
     await tab.click(".invitation", "Vivian Drops In");
     await play(tab, "wait");
+    await play(tab, "wait");
+    await tab.click("nav button", "Undo");
     await play(tab, "whisper", "walter");
-    await check("with a crowded kitchen and a card picked up", "Undo", "Gran, in the kitchen");
+    await check("with a crowded kitchen and a card picked up", "Undo", "Redo", "Gran, in the kitchen");
 
     await tab.click("nav button", "Gatherings");
     await tab.click(".invitation", "The Centenary");

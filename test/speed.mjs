@@ -1,5 +1,5 @@
 #!/usr/bin/env node
-// An invitation, the album and a hint each take under a second, with the fullest save there can be.
+// An invitation, the album, a hint and Redo each take under a second, with the fullest save.
 import { withTab } from "./support/chromium.mjs";
 
 const longestMs = 1000;
@@ -45,6 +45,8 @@ await withTab(async tab => {
     await timed("a hint after three waits", press("Hint"), ".prompt", "murmurs");
     await tab.click("nav button", "Restart");
     await timed("a first hint", press("Hint"), ".prompt", "murmurs");
+    await timed("Redo", press("Redo"), ".diary li", "mild for the time of year");
+    await tab.click("nav button", "Undo");
     await tab.click(".move.is-wait");
   }
 });
