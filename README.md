@@ -84,6 +84,7 @@ These are proved, for any gathering and any moves, up to the functions that the 
 - **The album counts just the invitations of a kind that have three peanuts,** and offers the lowest number that hasn't, or 1 if all have. The invitation after another has the same kind and the next number, and only 999 has none. A saved title is taken for an invitation only if it's spelled exactly as that one's is.
 - **The pause after a move is in the course in which it was made,** with everyone where they were, the card spent and just what the move taught, unless it also brought the news out.
 - **Keeping a game keeps just its moves,** or none if it's finished, and changes no other gathering's. A game that's brought back has all of its kept moves, in order, or none of them, and is never a finished one. That a sound game does come back is only tested.
+- **Remembering a game's moves replaces just those of the courses that it has played,** and the other courses keep theirs. Redo is offered the move for the course that's next, and none just when the evening is over or that course has none. However far a game is undone, it's offered the very moves that were made, and making them again changes nothing that's remembered. When the page remembers and forgets, and that it plays the move that's offered, are only tested.
 - **The rules never panic,** from starting an evening to recording its ending, or on reading a damaged save.
 
 The proofs stop at the rules. They say nothing of what the page draws, or that a click makes the move that was meant. They don't rule out a panic in the page's own code, in dealing an invitation or in the search for hints. Their words are the code's own one-line definitions of knowing, of sharing a room and of hearing the announcement (`knows_that`, `is_with` and `heard_announcement`), which the model below checks.
@@ -93,8 +94,9 @@ These are only tested.
 - Which reason is given for a refusal, and who speaks if two could. Whole games are compared with a separate plain model, which works out every thought, refusal, speaker and ending for itself. They're played in the seven gatherings and in thousands of made-up ones, which reach every ending, and in which Pip and Vivian each speak as a course begins.
 - The hints. At every position of all seven gatherings, and of some hundreds of short made-up ones, a hint's plan really wins, and a hint gives up only when there's no way to win. Every gathering can be won by following them. The number of moves to undo is compared with a search that takes no shortcuts, in random games of the seven and of nine invitations.
 - The invitations. What every invitation has to be is tried on all 2,997, and one hash pins every word and room of them. That none can be won with a card left over is found by playing out every game that the hints wouldn't give up on. Which gathering Next and a reload lead to, the list of half-played invitations and the reading of a typed number are tested by examples.
-- The speed. No hint in an invitation has more than 15,000 moves to try. The page, the album, and the three largest Banquets and their hints are timed in Chromium, with every invitation half played and every ending saved for each. The slowest, the album, takes about 0.3 seconds.
+- The speed. No hint in an invitation has more than 15,000 moves to try. The page, the album, and the three largest Banquets with their hints and a Redo are timed in Chromium, with every invitation half played and every ending saved for each. The slowest, the album, takes about 0.3 seconds.
 - Saving and coming back. Made-up games are written, read and compared at every position. On the page, a game of each gathering is read back with every guest's thoughts at every step of Undo, and random runs of moves, Undo, Restart, the album and reloads are compared with a model. Saves are drawn with entries that are misspelled, misshapen or cut short.
+- Redo on the page. At each move of a won game of each of the seven, every number of moves is undone and redone, and the page, the thoughts and the save are compared with what they were. Random runs of moves, Undo, Redo, Restart and the album are compared with a model. Reloads, a second tab and the words of a refusal are tested by examples.
 - That the timetable, goals, glasses, faces and panel agree with the house as it's drawn, in each pause and after it, through two games of each gathering.
 - The words of the endings, and the course that each of the diary's entries is under, in thousands of made-up games.
 - The focus ring, which is photographed at every stop of the Tab key on six screens, at the size of a desktop and of a phone.
@@ -115,7 +117,9 @@ One rule is checked whenever a gathering is made: it lists no guest twice, and h
 - After a move, the page stays for 2.4 seconds in the course in which it was made, and shows what it taught. Everything moves on together then, or as soon as you pick a card or ask for a hint.
 - The keyboard's focus ring has a contrast of at least 3 to 1 against what's behind it. In the house it's black on a white band, since no one color would do.
 - On a wide, short screen such as 1366 by 650, the timetable is beside the house, so that both are in view with the cards.
-- On a phone's screen such as 390 by 664, picking a card scrolls the page just far enough to show every guest above the cards.
+- On a phone's screen such as 390 by 664, picking a card scrolls the page just far enough to show every guest between the toolbar and the cards.
+- On a screen that's under 620 pixels wide, the whole toolbar stays at the top, with each icon above its word so that all six fit in a row. If you've scrolled past the cards, tapping Hint, or a Redo that's refused, scrolls back to the answer.
+- Going to another gathering, by Next or from the album, scrolls to the top on any size of screen.
 - After an earlier move has been changed, a remembered one may not be allowed, because its card is spent or whoever makes it doesn't know yet. Redo then stays enabled, and pressing it names the move and says why not. It still puts back a card, clears a hint and ends a pause, but nothing is played or forgotten.
 - Redo, like Undo, leaves the panel on whoever's thoughts you were reading.
 - Picking the current gathering in the album isn't going to another, so Redo forgets nothing.
@@ -124,8 +128,8 @@ One rule is checked whenever a gathering is made: it lists no guest twice, and h
 
 ## The code
 
-It's all in site/src. The rules have no vars or views, and read best in this order: `family`, `knowledge`, `nerve`, `party`, `moves`, `endings` and `evening`. `gatherings` has the seven puzzles, `invitations` numbers the ones that `dealing` makes, and `advice` searches them for hints. `calendar` decides which to offer or open. `progress` and `shelf` are what the browser keeps, and `salvage` reads them if they're damaged. `game` has the page's state, and `app` puts the views together.
+It's all in site/src. The rules have no vars or views, and read best in this order: `family`, `knowledge`, `nerve`, `party`, `moves`, `endings` and `evening`. `gatherings` has the seven puzzles, `invitations` numbers the ones that `dealing` makes, and `advice` searches them for hints. `calendar` decides which to offer or open. `recall` is what Redo goes by. `progress` and `shelf` are what the browser keeps, and `salvage` reads them if they're damaged. `game` has the page's state, and `app` puts the views together.
 
 An invitation is dealt from a seed, and deals.txt says which. The seeds were found once, by trying each in turn until one was fair, new and quick to search. For variety, every even number has the larger hand, Walter can't win a multiple of three, and Gran can win every thirtieth Supper from Supper 7. The page never searches for a seed, so changing the hints can't change a puzzle. **Never change deals.txt, or what `dealing` makes of a seed.**
 
-The page uses Stet's look, dialog, tabs, tooltips, shortcuts, icons and extra/undo. It leaves out extra/tree_view, since the thoughts have to be bubbles inside bubbles and not rows that fold, and extra/data_table, since the timetable is a row of small floor plans with nothing to sort. It has no toasts widget, because a refusal belongs beside the question that it answers, and no menu, because the gatherings share a dialog with the endings. The three kinds of invitation are a plain select, and the half-played ones a plain list of buttons, with no columns for a table to sort.
+The page uses Stet's look, dialog, tabs, tooltips, shortcuts, icons and extra/undo. Redo isn't extra/undo's, which brings back old positions and forgets them at a different move. The page leaves out extra/tree_view, since the thoughts have to be bubbles inside bubbles and not rows that fold, and extra/data_table, since the timetable is a row of small floor plans with nothing to sort. It has no toasts widget, because a refusal belongs beside the question that it answers, and no menu, because the gatherings share a dialog with the endings. The three kinds of invitation are a plain select, and the half-played ones a plain list of buttons, with no columns for a table to sort.
