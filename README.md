@@ -67,27 +67,27 @@ It keeps the endings that you've reached, and each gathering's half-played game.
 
 ## The rules that it keeps
 
-These are proved, for any gathering and any moves, up to the functions that the page calls.
+These rules are proved, for any gathering and any moves. That the page follows them is only tested: what it draws, which move a click makes, what Undo goes back to, and how it reads and writes the browser's save.
 
 - **A private exchange changes only what its participants and witnesses know,** three levels deep. Each move teaches all that its rule says, and nothing more.
-  - A whisper makes allies of the pair, and of nobody else. Those in the room who already know see both take it in, and aren't seen. Only Felix passes on names, and only to his listener.
+  - A whisper makes allies of the pair, and of nobody else. Anyone else in the room who already knows notices it, and the pair can't tell. Only Felix passes on names, and only to his listener.
   - A glance reaches only the pair, and teaches nothing to a receiver who's in the dark. A sender who wasn't sure of the receiver learns nothing.
   - A remark reaches the room. Nobody learns who else overheard it, at any level, so the speaker learns nothing and nobody gains an ally.
 - **Nobody is ever wrong** about who knows, and nobody forgets. On arrival only the insiders know, and not about each other.
-- **Each relative decides to speak from their own view.** Changing what everybody else knows doesn't change the decision. Each is ready just when they know, have company and their own rule is met, and never before they know that someone else knows.
+- **Each relative decides to speak from their own view.** Changing what everybody else knows doesn't change the decision. Each is ready just when they know, have company and meet their own rule. Nobody is ready before they know that someone else knows.
 - **The news comes out just when a guest is ready, and was asked or is Pip or Vivian.** Whoever spoke was such a guest. There's a chance after each move, and another for Pip and Vivian as the next course begins.
 - **A public announcement informs exactly the people in the room.** They all know that they all know that they all know, and nothing else changes in anyone's mind. So it teaches nothing about anyone outside.
-- **A move is allowed just when** the evening isn't over, its card is in hand if it needs one, and whoever acts is a guest who knows and has the others within reach. It uses up that card, and a course unless the evening ends. A move that's refused changes nothing. Picking its card and its people one at a time gets through just when the whole move is allowed.
-- **The best ending is given just for a toast to every guest, when all of them knew beforehand and nobody proud heard last.** Each other ending is given just for its own cause. Who was absent, who was unprepared and who heard last are all as they really were, by what people knew after each move.
-- **The elephant weighs a ton for each guest who knows,** and once the news is out, for each of those who missed it. Each ton has a larger size than the one before.
+- **A move is allowed just when** the evening isn't over, its card is in hand if it needs one, and whoever acts is a guest who knows and has the others within reach. It uses up that card, and a course unless the evening ends. A move that's refused changes nothing. When its card and people are picked one at a time, they all get through just when the whole move is allowed.
+- **The best ending is given just for a toast to every guest, when all of them knew beforehand and nobody proud heard last.** Each other ending is given just for its own cause. Endings go by who really was absent, who really had no idea and who really heard last.
+- **The elephant weighs a ton for each guest who knows,** leaving out any who heard the announcement. Its size goes up with every ton.
 - **Recording an ending loses none and adds no other,** and a gathering's peanuts are the most that it has earned. Only the best ending earns all three.
-- **The album counts just the invitations of a kind that have three peanuts,** and offers the lowest number that hasn't, or 1 if all have. The invitation after another has the same kind and the next number, and only 999 has none. A saved title is taken for an invitation only if it's spelled exactly as that one's is.
-- **The pause after a move is in the course in which it was made,** with everyone where they were, the card spent and just what the move taught, unless it also brought the news out.
-- **Keeping a game keeps just its moves,** or none if it's finished, and changes no other gathering's. A game that's brought back has all of its kept moves, in order, or none of them, and is never a finished one. That a sound game does come back is only tested.
-- **Remembering a game's moves replaces just those of the courses that it has played,** and the other courses keep theirs. Redo is offered the move for the course that's next, and none just when the evening is over or that course has none. However far a game is undone, it's offered the very moves that were made, and making them again changes nothing that's remembered. When the page remembers and forgets, and that it plays the move that's offered, are only tested.
-- **The rules never panic,** from starting an evening to recording its ending, or on reading a damaged save.
+- **The album counts just the invitations of a kind that have three peanuts,** and offers the lowest number that hasn't, or 1 if all have. The invitation after another has the same kind and the next number, and only 999 has none. A misspelled title in a save is never taken for an invitation. That each invitation has a title of its own, and is found by it, is only tested.
+- **The pause after a move is in the course in which it was made.** Everyone is where they were, the card is spent, and people have learned just what the move and any announcement taught. That the pause has an announcement just when the move brought one is only tested.
+- **Keeping a game keeps just its moves,** or none if it's finished, and changes no other gathering's. A game comes back with all of its kept moves, in order, or else begins again. It never comes back finished. That an undamaged game does come back is only tested, and REVIEWS.md has a damaged save in which it doesn't.
+- **Redo goes by the last move made in each course.** A new move replaces the one for its own course, and later courses keep theirs. Redo has a move to offer unless the evening is over or none is remembered for the next course. At any earlier point of a game, it offers the move that was made there. That Redo plays that move and leads back to the same game, and when the page remembers and forgets, are only tested.
+- **The rules of play never panic** (stop with an error), and nor does recording an ending or reading the endings and games in a damaged save. That isn't proved of the rest, such as dealing an invitation, choosing which gathering to offer or open, searching for a hint and drawing the page.
 
-The proofs stop at the rules. They say nothing of what the page draws, or that a click makes the move that was meant. They don't rule out a panic in the page's own code, in dealing an invitation or in the search for hints. Their words are the code's own one-line definitions of knowing, of sharing a room and of hearing the announcement (`knows_that`, `is_with` and `heard_announcement`), which the model below checks.
+The proofs take on trust three one-line definitions in the code: what someone knows (`knows_that`), who shares a room (`is_with`) and who heard the announcement (`heard_announcement`). The model in the first test below checks those.
 
 These are only tested.
 
