@@ -1,9 +1,12 @@
 import random
-import test_tabs { css, open_tab, wait }
+import test_tabs { BrowserTab, css, open_tab, wait }
 import ./advice
 import ./evening { Evening }
 import ./gatherings
-import ./playing { expect_position, open_gathering, pick, pick_card, play, whole_picture }
+import ./playing {
+  expect_position, open_gathering, pick, pick_card, play, title_on_screen, type_invitation,
+  whole_picture,
+}
 
 with test_tabs
 
@@ -102,6 +105,49 @@ test "a kept game that's damaged or isn't allowed begins again, and nothing else
   expect_position(tab, "Gherkins", 1)
   tab.click("Gatherings")
   expect tab.count(css(".invitations > :first-child .earned")) == 3
+}
+
+fn damage_games(tab: BrowserTab, sound: Str, damaged: Str) {
+  saved = tab.stored(:local, "games") else ""
+  expect saved.contains(sound)
+  tab.store(:local, "games", saved.replace(sound, damaged))
+}
+
+test "a misspelled name at the top of the save costs no game that can still be read" {
+  is_remark_damaged = each(false, true)
+  tab = open_tab("/")
+  open_gathering(tab, "Thin Walls")
+  play(tab, [:remark(:walter)])
+  type_invitation(tab, "Dinner", "17")
+  play(tab, [:wait])
+  damage_games(tab, `{"games":`, `{"gamez":`)
+  if is_remark_damaged { damage_games(tab, `"remark"`, `"remarx"`) }
+  tab.reload()
+  expect title_on_screen(tab) == "Dinner 17" and tab.is_visible("Now: Soup")
+  tab.click("Gatherings")
+  expect tab.texts(css(".half-played button")) == ["Dinner 17"]
+  tab.click("Close")
+
+  play(tab, [:wait])
+  tab.reload()
+  expect tab.is_visible("Now: Dumplings")
+  open_gathering(tab, "Thin Walls")
+  if is_remark_damaged {
+    expect tab.is_visible("Now: Sherry") and tab.is_disabled("Undo")
+  } else {
+    expect tab.is_visible("Now: Soup") and tab.has_text(css(".diary li"), "Walter mutters")
+  }
+}
+
+test "a game whose title is damaged into another's doesn't take that one's place" {
+  tab = open_tab("/")
+  type_invitation(tab, "Banquet", "2")
+  play(tab, [:whisper(:felix, :gran)])
+  type_invitation(tab, "Banquet", "1")
+  play(tab, [:wait, :wait])
+  damage_games(tab, "Banquet 2", "Banquet 1")
+  tab.reload()
+  expect title_on_screen(tab) == "Banquet 1" and tab.count(css(".diary li")) == 2
 }
 
 test "neither a card that's only been picked up nor a hint is kept" {
