@@ -1,4 +1,5 @@
 import ./gatherings
+import ./samples { damaged_saves }
 
 // A sound entry has the place of its gathering. The others are damaged in their values, their shape
 // or their syntax.
@@ -68,4 +69,17 @@ test "an entry is found among half a million nested braces" {
   text = `{"a":`.repeat(500_000) + written(:sound(1, :bombshell)) + "}".repeat(500_000)
   expect Progress.from_save(text)?.results
     == [Result { gathering: "Thin Walls", ending: :bombshell }]
+}
+
+test "wherever the save is damaged, each ending that the damage didn't touch still counts" {
+  set_time_limit(120s)
+  results = [
+    Result { gathering: "Thin Walls", ending: :bombshell },
+    Result { gathering: "Dinner 17", ending: :together },
+    Result { gathering: "Dinner 1", ending: :scene },
+  ]
+  for save in damaged_saves("results", results.map(reached => json.encode(reached))) {
+    album = Progress.from_save(save.text) else Progress {}
+    for at in save.intact { expect album.results.has(results[at]) }
+  }
 }

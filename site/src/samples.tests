@@ -55,3 +55,28 @@ pub fn made_up_gathering(edit dice: random.Rng, most_courses: Int = 12) -> Gathe
 
   Gathering { title: "", intro: "", guests, insiders, hand, courses }
 }
+
+// `intact` has the places of the entries that the damage didn't touch.
+pub data DamagedSave { text: Text, intact: List<Int> }
+
+// Some of these leave the save as good JSON that means something else.
+const scraps: List<Text> = ["", "x", "1", `"`, `{`, "}", "]", ",", `],"x":[`, `"x":`, "null"]
+
+// A save that lists these entries under `name`, with each stretch in turn replaced by each scrap.
+pub fn damaged_saves(name: Str, entries: [Text]) -> List<DamagedSave> {
+  sound = "\{\"{name}\":[{entries.join(",")}]}"
+  starts = entries.map(entry => sound.find_bytes(entry) else panic("an entry wasn't written"))
+  var saves = List<DamagedSave>()
+  for from in 0..=sound.size {
+    for length in [0, 1, 8, sound.size] {
+      to = min(from + length, sound.size)
+      intact = List.filled_by(entries.size, at => at)
+        .filter(at => to <= starts[at] or starts[at] + entries[at].size <= from)
+      for scrap in scraps {
+        saves.push(DamagedSave { text: sound[..from] + scrap + sound[to..], intact })
+      }
+    }
+  }
+
+  saves
+}

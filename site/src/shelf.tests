@@ -1,7 +1,8 @@
 import random
 import ./advice
+import ./calendar
 import ./gatherings
-import ./samples { made_up_gathering }
+import ./samples { damaged_saves, made_up_gathering }
 
 fn after_a_reload(shelf: Shelf) -> Shelf {
   Shelf.from_save(json.encode(shelf)) else panic("a sound save couldn't be read")
@@ -58,6 +59,25 @@ test "damage to any one letter of a kept game costs no other game" {
       expect shelf.moves_in(first.gathering) == first.moves
       expect shelf.moves_in(last.gathering) == last.moves
       expect [damaged.moves, []].has(shelf.moves_in(damaged.gathering))
+    }
+  }
+}
+
+// A digit that's lost or changed makes either of the first two titles into the last, whose
+// gathering doesn't allow their moves.
+test "wherever the save is damaged, each game that the damage didn't touch comes back" {
+  set_time_limit(120s)
+  games = [
+    KeptGame { gathering: "Banquet 2", moves: [:whisper(:felix, :gran), :remark(:gran)] },
+    KeptGame { gathering: "Banquet 12", moves: [:wait, :remark(:june)] },
+    KeptGame { gathering: "Banquet 1", moves: [:wait, :wait] },
+  ]
+  dealt = games.map(kept => calendar.find(kept.gathering) else panic("there's no such title"))
+  for save in damaged_saves("games", games.map(kept => json.encode(kept))) {
+    shelf = Shelf.from_save(save.text) else Shelf {}
+    for at in save.intact {
+      resumed = shelf.positions(dealt[at]).last()?.beats else []
+      expect resumed.map(it => it.move) == games[at].moves
     }
   }
 }
