@@ -62,7 +62,8 @@ It keeps the endings that you've reached, and each gathering's half-played game.
 - What's kept follows Undo and Restart. A finished game isn't kept, but undoing its last move makes it half played again.
 - A card that's only been picked up isn't kept, nor is a hint.
 - If a kept game can't be read, or has a move that isn't allowed, that gathering begins again, and nothing else is lost.
-- Every ending that can still be read counts, whatever has happened to the rest of the save.
+- Every kept game that can still be read comes back, and every such ending counts, whatever has happened to the rest of the save.
+- If damage leaves two games under one title, the first whose moves are allowed comes back.
 - A saved title that's no gathering's, such as "Supper 1000" or "Supper 017", is never opened, listed or counted among its kind. It stays in the save, and its ending still counts as found.
 
 ## The rules that it keeps
@@ -83,7 +84,7 @@ These rules are proved, for any gathering and any moves. That the page follows t
 - **Recording an ending loses none and adds no other,** and a gathering's peanuts are the most that it has earned. Only the best ending earns all three.
 - **The album counts just the invitations of a kind that have three peanuts,** and offers the lowest number that hasn't, or 1 if all have. The invitation after another has the same kind and the next number, and only 999 has none. A misspelled title in a save is never taken for an invitation. That each invitation has a title of its own, and is found by it, is only tested.
 - **The pause after a move is in the course in which it was made.** Everyone is where they were, the card is spent, and people have learned just what the move and any announcement taught. That the pause has an announcement just when the move brought one is only tested.
-- **Keeping a game keeps just its moves,** or none if it's finished, and changes no other gathering's. A game comes back with all of its kept moves, in order, or else begins again. It never comes back finished. That an undamaged game does come back is only tested, and REVIEWS.md has a damaged save in which it doesn't.
+- **Keeping a game keeps just its moves,** or none if it's finished, and changes no other gathering's. A game comes back with all of its kept moves, in order, or else begins again. It never comes back finished. Once the save has been read, no entry in it can make a gathering begin again if another has a game of it that replays. That an undamaged game is read from the save, and does replay, is only tested.
 - **Redo goes by the last move made in each course.** A new move replaces the one for its own course, and later courses keep theirs. Redo has a move to offer unless the evening is over or none is remembered for the next course. At any earlier point of a game, it offers the move that was made there. That Redo plays that move and leads back to the same game, and when the page remembers and forgets, are only tested.
 - **The rules of play never panic** (stop with an error), and nor does recording an ending or reading the endings and games in a damaged save. That isn't proved of the rest, such as dealing an invitation, choosing which gathering to offer or open, searching for a hint and drawing the page.
 
@@ -95,7 +96,7 @@ These are only tested.
 - The hints. At every position of all seven gatherings, and of some hundreds of short made-up ones, a hint's plan really wins, and a hint gives up only when there's no way to win. Every gathering can be won by following them. The number of moves to undo is compared with a search that takes no shortcuts, in random games of the seven and of nine invitations.
 - The invitations. What every invitation has to be is tried on all 2,997, and one hash pins every word and room of them. That none can be won with a card left over is found by playing out every game that the hints wouldn't give up on. Which gathering Next and a reload lead to, the list of half-played invitations and the reading of a typed number are tested by examples.
 - The speed. No hint in an invitation has more than 15,000 moves to try. The page, the album, and the three largest Banquets with their hints and a Redo are timed in Chromium, with every invitation half played and every ending saved for each. The slowest, the album, takes about 0.3 seconds.
-- Saving and coming back. Made-up games are written, read and compared at every position. On the page, a game of each gathering is read back with every guest's thoughts at every step of Undo, and random runs of moves, Undo, Restart, the album and reloads are compared with a model. Saves are drawn with entries that are misspelled, misshapen or cut short.
+- Saving and coming back. Made-up games are written, read and compared at every position. On the page, a game of each gathering is read back with every guest's thoughts at every step of Undo, and random runs of moves, Undo, Restart, the album and reloads are compared with a model. Saves are drawn with entries that are misspelled, misshapen or cut short. A save of games and one of endings are damaged at every place in 44 ways, and each entry that wasn't touched has to come back.
 - Redo on the page. At each move of a won game of each of the seven, every number of moves is undone and redone, and the page, the thoughts and the save are compared with what they were. Random runs of moves, Undo, Redo, Restart and the album are compared with a model. Reloads, a second tab and the words of a refusal are tested by examples.
 - That the timetable, goals, glasses, faces and panel agree with the house as it's drawn, in each pause and after it, through two games of each gathering.
 - The words of the endings, and the course that each of the diary's entries is under, in thousands of made-up games.

@@ -13,11 +13,8 @@ pub Progress is Json
 
 // A damaged entry costs no other. This is none if no entry can be read.
 pub fn Progress.from_save(text: Str) -> Progress? {
-  if json.try_decode<Progress>(text) is some(whole) and not whole.results.is_empty() {
-    return whole
-  }
-
-  Progress { results: try salvage.entries<Result>(text) }
+  results = try salvage.entries<Progress, Result>(text, whole => whole.results)
+  if results.is_empty() { none } else { Progress { results } }
 }
 
 pub fn Progress.record(edit self, reached: Result) {

@@ -70,7 +70,8 @@ pub fn damaged_saves(name: Str, entries: [Text]) -> List<DamagedSave> {
   for from in 0..=sound.size {
     for length in [0, 1, 8, sound.size] {
       to = min(from + length, sound.size)
-      intact = List.filled_by(entries.size, at => at)
+      intact = List
+        .filled_by(entries.size, at => at)
         .filter(at => to <= starts[at] or starts[at] + entries[at].size <= from)
       for scrap in scraps {
         saves.push(DamagedSave { text: sound[..from] + scrap + sound[to..], intact })
