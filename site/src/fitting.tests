@@ -1,5 +1,6 @@
 // What's in view on small screens.
 import test_tabs { BoundingBox, BrowserTab, css, open_tab, wait }
+import ./moves { Move }
 import ./playing {
   expect_position, follow_hint, follow_hints_to_the_end, is_within, open_gathering, pick, pick_card,
   play, title_on_screen, type_invitation,
@@ -14,6 +15,8 @@ fn open_on(screen: BoundingBox, title: Str) -> BrowserTab {
   open_gathering(tab, title)
   tab
 }
+
+fn sized(width: F64, height: F64) -> BoundingBox { BoundingBox { x: 0.0, y: 0.0, width, height } }
 
 fn expect_in_view_and_apart(boxes: [BoundingBox], screen: BoundingBox) {
   for at, box in boxes {
@@ -169,4 +172,34 @@ test "on a phone, the album shows another gathering's introduction, and leaves t
     type_invitation(tab, "Dinner", "17")
     expect_introduced(tab, "Dinner 17", phone)
   }
+}
+
+// Turns the wheel until the target is in the middle of the screen, and says where it ended up.
+fn scroll_to(tab: BrowserTab, target: Str, screen: BoundingBox) -> BoundingBox {
+  box = tab.bounding_box(target)
+  tab.scroll_by(css("html"), 0.0, box.y + (box.height - screen.height) / 2.0)
+  tab.bounding_box(target)
+}
+
+// These are a window of 1366 by 650, at 400% and at 300%.
+test "zoomed in, Sunday Tea can be won by scrolling and clicking" {
+  set_time_limit(120s)
+  screen = each(sized(342.0, 162.0), sized(455.0, 217.0))
+  tab = open_on(screen, "Sunday Tea")
+  steps: List<Move> = [:whisper(:walter, :gran), :whisper(:walter, :june), :toast(:walter)]
+  for move in steps {
+    expect is_within(scroll_to(tab, css(".is-{move.card().name}"), screen), screen)
+    pick_card(tab, move.card())
+    for person in move.people() {
+      guest = scroll_to(tab, css(".relative.of-{person.name} button"), screen)
+      expect is_within(guest, screen)
+      expect not tab.bounding_boxes(css("nav, .controls")).any(other => other.overlaps(guest))
+      pick(tab, person)
+    }
+  }
+
+  expect tab.texts(css(".finale h2")) == ["The Elephant Takes Its Leave"]
+  expect is_within(scroll_to(tab, "Next: Thin Walls", screen), screen)
+  tab.click("Next: Thin Walls")
+  expect title_on_screen(tab) == "Thin Walls"
 }
