@@ -34,6 +34,10 @@ The page remembers the last move that you made in each course of the gathering o
 
 On a phone, Hint, Undo and Redo stay in view, and cover no guest or thought bubble once a card is picked. Going to another gathering shows its title and introduction.
 
+## Screens, zoom and fonts
+
+- At any zoom up to 400%, scrolling brings each guest, bubble, card, tool and prompt into view, uncovered. Where there's no room for everything, the toolbar and the cards scroll with the page.
+
 ## Invitations
 
 A Supper has four guests and four courses, a Dinner five of each, and a Banquet six. Each kind is numbered from 1 to 999, and a title such as "Dinner 17" means the same gathering for every player, for good. Every invitation:

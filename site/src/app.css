@@ -52,10 +52,23 @@ main {
 }
 
 @media (width < 620px) {
-  .page { --toolbar: 3rem; padding-inline: 0.5rem }
+  .page { padding-inline: 0.5rem }
 
-  /* The header has no box of its own, so the toolbar sticks all the way down the page. */
+  /* The header has no box of its own, so the toolbar can stick all the way down the page. */
   header { display: contents }
+
+  nav { margin-inline: -0.5rem; padding: 0.3rem 0.5rem }
+  .tool { flex: auto; flex-direction: column; gap: 0; padding: 0; font-size: 0.85rem }
+  main { margin-top: 0 }
+  .intro { font-size: 0.9rem }
+  .controls { padding: 0.6rem }
+  #above-prompt { display: block; scroll-margin-top: calc(var(--toolbar, 0px) + 1rem) }
+}
+
+/* The toolbar and the cards stay in view only where that leaves room for the guests. These sizes
+   are in rem, since a larger font needs more. */
+@media (20rem <= width < 620px) and (height >= 34rem) {
+  .page { --toolbar: 3rem; --cards: 11rem }
 
   nav {
     position: sticky;
@@ -63,18 +76,11 @@ main {
     z-index: 3;
     flex-wrap: nowrap;
     height: var(--toolbar);
-    margin-inline: -0.5rem;
-    padding: 0.3rem 0.5rem;
     background: var(--night);
   }
 
-  .tool { flex: auto; flex-direction: column; gap: 0; padding: 0; font-size: 0.85rem }
-  main { margin-top: 0 }
   main :global(:is(button, [tabindex])) { scroll-margin-top: var(--toolbar) }
-  .intro { font-size: 0.9rem }
-  .controls { position: sticky; bottom: 0; z-index: 2; padding: 0.6rem }
-
-  #above-prompt { display: block; scroll-margin-top: calc(var(--toolbar) + 1rem) }
+  .controls { position: sticky; bottom: 0; z-index: 2 }
 
   /* Scrolling to this shows the cards, and enough above them to take in every guest. */
   #below-cards {

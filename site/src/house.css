@@ -65,7 +65,7 @@
   padding: 0;
   background: none;
   cursor: pointer;
-  scroll-margin-bottom: 11rem;
+  scroll-margin-bottom: var(--cards, 0px);
 }
 
 .name {
