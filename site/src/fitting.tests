@@ -203,3 +203,18 @@ test "zoomed in, Sunday Tea can be won by scrolling and clicking" {
   tab.click("Next: Thin Walls")
   expect title_on_screen(tab) == "Thin Walls"
 }
+
+fn expect_prompt_uncovered(tab: BrowserTab, screen: BoundingBox) {
+  prompt = tab.bounding_box(css(".prompt"))
+  expect is_within(prompt, screen) and not prompt.overlaps(tab.bounding_box(css("nav")))
+}
+
+test "a hint that's asked for at the top of a short screen is in view" {
+  set_time_limit(120s)
+  screen = each(sized(844.0, 390.0), sized(342.0, 162.0))
+  tab = open_on(screen, "The Centenary")
+  tab.scroll_by(css("html"), 0.0, -5000.0)
+  tab.tap("Hint")
+  expect tab.is_visible("“Have Walter whisper to June.”")
+  expect_prompt_uncovered(tab, screen)
+}
