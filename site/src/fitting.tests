@@ -218,3 +218,29 @@ test "a hint that's asked for at the top of a short screen is in view" {
   expect tab.is_visible("“Have Walter whisper to June.”")
   expect_prompt_uncovered(tab, screen)
 }
+
+test "on any screen, a hint or a refused Redo is in view once it's asked for, by button or by key" {
+  set_time_limit(120s)
+  screen = each(
+    sized(342.0, 162.0),
+    sized(375.0, 553.0),
+    sized(664.0, 390.0),
+    sized(683.0, 325.0),
+    sized(1024.0, 600.0),
+    sized(1280.0, 400.0),
+  )
+  tab = open_on(screen, "The Centenary")
+  play(tab, [:whisper(:walter, :june), :remark(:june)])
+  tab.click("Restart")
+  play(tab, [:wait])
+  for (tool, key, answer) in [("Hint", "h", "The elephant murmurs"), ("Redo", "y", "Can’t redo")] {
+    for distance in [-5000.0, 5000.0] {
+      for is_by_key in [true, false] {
+        tab.scroll_by(css("html"), 0.0, distance)
+        if is_by_key { tab.press(key) } else { tab.click(tool) }
+        expect tab.has_text(css(".prompt"), answer)
+        expect_prompt_uncovered(tab, screen)
+      }
+    }
+  }
+}
