@@ -37,6 +37,7 @@ On a phone, Hint, Undo and Redo stay in view, and cover no guest or thought bubb
 ## Screens, zoom and fonts
 
 - At any zoom up to 400%, scrolling brings each guest, bubble, card, tool and prompt into view, uncovered. Where there's no room for everything, the toolbar and the cards scroll with the page.
+- On any screen, a hint or a refused Redo is brought into view, whether it was asked for by its button or its key.
 
 ## Invitations
 
@@ -123,7 +124,7 @@ One rule is checked whenever a gathering is made: it lists no guest twice, and h
 - The keyboard's focus ring has a contrast of at least 3 to 1 against what's behind it. In the house it's black on a white band, since no one color would do.
 - On a wide, short screen such as 1366 by 650, the timetable is beside the house, so that both are in view with the cards.
 - On a phone's screen such as 390 by 664, picking a card scrolls the page just far enough to show every guest between the toolbar and the cards.
-- On a screen that's under 620 pixels wide, the whole toolbar stays at the top, with each icon above its word so that all six fit in a row. If you've scrolled past the cards, tapping Hint, or a Redo that's refused, scrolls back to the answer.
+- On a screen that's under 620 pixels wide, the whole toolbar stays at the top, with each icon above its word so that all six fit in a row.
 - Going to another gathering, by Next or from the album, scrolls to the top on any size of screen.
 - After an earlier move has been changed, a remembered one may not be allowed, because its card is spent or whoever makes it doesn't know yet. Redo then stays enabled, and pressing it names the move and says why not. It still puts back a card, clears a hint and ends a pause, but nothing is played or forgotten.
 - Redo, like Undo, leaves the panel on whoever's thoughts you were reading.

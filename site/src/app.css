@@ -36,7 +36,7 @@ main {
 .intro strong { color: var(--gold) }
 .best { display: inline-flex; margin-right: 0.4em; vertical-align: top }
 
-#above-prompt, #below-cards { display: none }
+#below-cards { display: none }
 
 /* A laptop has width to spare and no height, so the timetable goes beside the house. */
 @media (width >= 1200px) and (height < 820px) {
@@ -62,7 +62,6 @@ main {
   main { margin-top: 0 }
   .intro { font-size: 0.9rem }
   .controls { padding: 0.6rem }
-  #above-prompt { display: block; scroll-margin-top: calc(var(--toolbar, 0px) + 1rem) }
 }
 
 /* The toolbar and the cards stay in view only where that leaves room for the guests. These sizes

@@ -48,7 +48,6 @@ view Page() {
         <Intro/>
         <House/>
         <section class="sheet controls" aria-label="Your move">
-          <div id="above-prompt"></div>
           if game.on_stage.ending() is some(ending) {
             <Finale ending={ending}/>
           } else {
@@ -79,26 +78,15 @@ view Intro() {
   </p>
 }
 
-// On a phone this is still in view when the prompt, where its answers go, has been scrolled away.
 view Toolbar() {
-  fn ask_for_hint() {
-    game.ask_for_hint()
-    Window.scroll_into_view("above-prompt")
-  }
-
-  fn redo() {
-    game.redo()
-    if game.refused_redo is not none { Window.scroll_into_view("above-prompt") }
-  }
-
   <nav aria-label="Game">
-    <button class="tool" disabled={game.on_stage.is_over} on.click={ask_for_hint()}>
+    <button class="tool" disabled={game.on_stage.is_over} on.click={commands.run(:hint)}>
       <Icon name={icons.lightbulb}/>"Hint"
     </button>
     <button class="tool" disabled={not game.can_undo} on.click={game.take_back()}>
       <Icon name={icons.undo_2}/>"Undo"
     </button>
-    <button class="tool" disabled={not game.can_redo} on.click={redo()}>
+    <button class="tool" disabled={not game.can_redo} on.click={commands.run(:redo)}>
       <Icon name={icons.redo_2}/>"Redo"
     </button>
     <button class="tool" disabled={not game.can_undo} on.click={game.start_again()}>

@@ -1,4 +1,10 @@
-.prompt { min-height: 2.8em; margin: 0 0 0.9rem; line-height: 1.4 }
+.prompt {
+  min-height: 2.8em;
+  margin: 0 0 0.9rem;
+  line-height: 1.4;
+  scroll-margin-block: calc(var(--toolbar, 0px) + 0.5rem) 0.5rem;
+}
+
 .refusal { color: #b3202f }
 
 .hand { display: flex; gap: 0.6rem }

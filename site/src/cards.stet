@@ -6,7 +6,7 @@ import ./prompts
 import ./story
 
 pub view Prompt() {
-  <p class="prompt" role="status">
+  <p id="prompt" class="prompt" role="status">
     if game.draft is some(draft) {
       if draft.refusal is some(refusal) {
         <strong class="refusal">"{prompts.excuse(refusal)} "</strong>

@@ -1,4 +1,4 @@
-// The keyboard's shortcuts.
+// The keyboard's shortcuts. The toolbar's Hint and Redo go through here too.
 import widgets/shortcuts { Command }
 import ./game
 import ./moves { Card }
@@ -21,7 +21,16 @@ pub fn run(request: Request) {
     :choose(card) => game.choose_card(card)
     :put_back => game.put_card_back()
     :undo => game.take_back()
-    :redo => game.redo()
-    :hint => game.ask_for_hint()
+    :redo => {
+      game.redo()
+      if game.refused_redo is not none { show_answer() }
+    }
+    :hint => {
+      game.ask_for_hint()
+      show_answer()
+    }
   }
 }
+
+// A tool can be pressed, and so can its key, when the prompt has been scrolled out of view.
+fn show_answer() { Window.scroll_into_view("prompt") }
