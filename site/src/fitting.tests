@@ -37,20 +37,20 @@ test "on a laptop, the house, the cards and the timetable are all in view, all t
 
 const phone = BoundingBox { x: 0.0, y: 0.0, width: 390.0, height: 664.0 }
 
-fn expect_tools_in_view(tab: BrowserTab) {
+fn expect_tools_in_view(tab: BrowserTab, screen: BoundingBox = phone) {
   tools = ["Hint", "Undo", "Redo"].map(name => tab.bounding_box(name))
-  expect_in_view_and_apart(tools + [tab.bounding_box(css(".controls"))], phone)
+  expect_in_view_and_apart(tools + [tab.bounding_box(css(".controls"))], screen)
 }
 
 // A guest's button takes in their thought bubble.
-fn expect_guests_uncovered(tab: BrowserTab) {
-  expect tab.count(css(".relative button")) == 6
-  expect_tools_in_view(tab)
+fn expect_guests_uncovered(tab: BrowserTab, screen: BoundingBox = phone, guests: Int = 6) {
+  expect tab.count(css(".relative button")) == guests
+  expect_tools_in_view(tab, screen)
   (toolbar, cards) = (tab.bounding_box(css("nav")), tab.bounding_box(css(".controls")))
-  expect is_within(tab.bounding_box(css(".prompt")), phone)
-  expect tab.bounding_boxes(css(".move")).all(card => is_within(card, phone))
+  expect is_within(tab.bounding_box(css(".prompt")), screen)
+  expect tab.bounding_boxes(css(".move")).all(card => is_within(card, screen))
   for guest in tab.bounding_boxes(css(".relative button")) {
-    expect is_within(guest, phone) and not guest.overlaps(cards) and not guest.overlaps(toolbar)
+    expect is_within(guest, screen) and not guest.overlaps(cards) and not guest.overlaps(toolbar)
   }
 }
 
@@ -243,4 +243,43 @@ test "on any screen, a hint or a refused Redo is in view once it's asked for, by
       }
     }
   }
+}
+
+test "on a phone on its side, a whisper can be made, undone and redone with no scrolling" {
+  set_time_limit(120s)
+  screen = each(sized(844.0, 390.0), sized(664.0, 390.0))
+  tab = open_on(screen, "The Centenary")
+  pick_card(tab, :whisper)
+  expect tab.is_visible("Who whispers?") and tab.count(css(".move")) == 5
+  expect tab.count(css(".of-walter .glimpse")) == 1
+  house = tab.bounding_box(css(".stage"))
+  for target in ["Walter, in the parlor", "June, in the parlor", "Undo", "Redo"] {
+    expect_guests_uncovered(tab, screen)
+    tab.tap(target)
+    expect tab.bounding_box(css(".stage")) == house
+  }
+
+  wait(3s)
+  expect_position(tab, "Gherkins", 2)
+}
+
+const short_phone = sized(375.0, 553.0)
+
+test "on a short phone, the toolbar clears six full bubbles in the parlor" {
+  set_time_limit(120s)
+  tab = open_on(short_phone, "Sunday Tea")
+  type_invitation(tab, "Banquet", "2")
+  play(tab, [:whisper(:felix, :gran), :remark(:gran), :whisper(:felix, :walter)])
+  play(tab, [:whisper(:june, :vivian), :whisper(:gran, :pip)])
+  pick_card(tab, :toast)
+  expect tab.is_visible("Who raises a glass?") and tab.count(css(".in-parlor .glimpse")) == 6
+  expect_guests_uncovered(tab, short_phone)
+}
+
+test "on a short phone, a bubble in the parlor and one on the porch are both clear" {
+  set_time_limit(120s)
+  tab = open_on(short_phone, "Sunday Tea")
+  pick_card(tab, :whisper)
+  expect tab.count(css(".in-parlor.of-walter .glimpse, .in-porch.of-felix .glimpse")) == 2
+  expect_guests_uncovered(tab, short_phone, guests: 4)
 }
