@@ -32,10 +32,11 @@ The page remembers the last move that you made in each course of the gathering o
 - Undoing some moves and redoing as many leads back to just the same game, down to every thought.
 - Hints take no notice of what's remembered.
 
-On a phone, Hint, Undo and Redo stay in view, and cover no guest or thought bubble once a card is picked. Going to another gathering shows its title and introduction.
+Going to another gathering shows its title and introduction.
 
 ## Screens, zoom and fonts
 
+- At the usual font size, on a phone from 375 by 553 upright or 664 by 390 on its side, Hint, Undo and Redo stay in view. Picking a card leaves them, the prompt, the cards and every guest and bubble in view and uncovered. Smaller screens need only be playable by scrolling.
 - At any zoom up to 400%, scrolling brings each guest, bubble, card, tool and prompt into view, uncovered. Where there's no room for everything, the toolbar and the cards scroll with the page.
 - On any screen, a hint or a refused Redo is brought into view, whether it was asked for by its button or its key.
 
@@ -123,8 +124,8 @@ One rule is checked whenever a gathering is made: it lists no guest twice, and h
 - After a move, the page stays for 2.4 seconds in the course in which it was made, and shows what it taught. Everything moves on together then, or as soon as you pick a card or ask for a hint.
 - The keyboard's focus ring has a contrast of at least 3 to 1 against what's behind it. In the house it's black on a white band, since no one color would do.
 - On a wide, short screen such as 1366 by 650, the timetable is beside the house, so that both are in view with the cards.
-- On a phone's screen such as 390 by 664, picking a card scrolls the page just far enough to show every guest between the toolbar and the cards.
-- On a screen that's under 620 pixels wide, the whole toolbar stays at the top, with each icon above its word so that all six fit in a row.
+- A phone is any screen that's under 620 pixels wide, or under 1060 wide and 560 high. There each tool has its icon above its word, so that all six fit in a row, and the cards leave out their summaries.
+- On a phone, the whole toolbar stays at the top and the cards at the bottom, from 320 by 544 upright or 560 by 360 on its side. Those sizes grow with the font. Picking a card then scrolls the page just far enough to show every guest between the two, and the house is drawn smaller if they wouldn't fit.
 - Going to another gathering, by Next or from the album, scrolls to the top on any size of screen.
 - After an earlier move has been changed, a remembered one may not be allowed, because its card is spent or whoever makes it doesn't know yet. Redo then stays enabled, and pressing it names the move and says why not. It still puts back a card, clears a hint and ends a pause, but nothing is played or forgotten.
 - Redo, like Undo, leaves the panel on whoever's thoughts you were reading.

@@ -40,7 +40,7 @@ main {
 
 /* A laptop has width to spare and no height, so the timetable goes beside the house. */
 @media (width >= 1200px) and (height < 820px) {
-  .page { max-width: max(79.5rem, 200dvh - 2rem) }
+  .page { max-width: max(78.25rem, 200dvh - 2rem) }
   .play { display: grid; grid-template-columns: 8.8rem minmax(0, 1fr); align-items: start }
   .play > :global(*) { grid-column: 2 }
   .play > .intro { grid-column: 1 / -1 }
@@ -51,7 +51,8 @@ main {
   main { grid-template-columns: minmax(0, 1fr) }
 }
 
-@media (width < 620px) {
+/* A phone, upright or on its side. */
+@media (width < 620px), (width < 1060px) and (height < 560px) {
   .page { padding-inline: 0.5rem }
 
   /* The header has no box of its own, so the toolbar can stick all the way down the page. */
@@ -66,8 +67,19 @@ main {
 
 /* The toolbar and the cards stay in view only where that leaves room for the guests. These sizes
    are in rem, since a larger font needs more. */
-@media (20rem <= width < 620px) and (height >= 34rem) {
-  .page { --toolbar: 3rem; --cards: 11rem }
+@media (20rem <= width < 620px) and (height >= 34rem),
+  (35rem <= width < 1060px) and (22.5rem <= height < 560px) {
+  /* --cards takes in the gap above the sheet. A refusal can add a line to the prompt. */
+  .page {
+    --toolbar: 3rem;
+    --cards: 10.25rem;
+    --extra-line: 1.25rem;
+    --room-for-guests: calc(100svh - var(--toolbar) - var(--cards) - var(--extra-line));
+  }
+
+  @media (width >= 620px) {
+    .page { --cards: 8.25rem }
+  }
 
   nav {
     position: sticky;
@@ -85,6 +97,6 @@ main {
   #below-cards {
     display: block;
     margin-top: -0.6rem;
-    scroll-margin-top: min(99dvh, 100vw + 16rem + var(--toolbar));
+    scroll-margin-top: min(100dvh - 1px, 100vw + 16rem + var(--toolbar));
   }
 }

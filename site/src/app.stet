@@ -23,7 +23,7 @@ fn hear_key(event: KeyEvent) {
   if not event.repeat { commands.run(request) }
 }
 
-// On a phone the cards lie over the kitchen and the porch, until the page is scrolled past them.
+// On a phone the cards lie over the foot of the house, until the page is scrolled past them.
 task uncover_guests {
   restart on game.draft
 

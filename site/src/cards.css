@@ -46,9 +46,15 @@
   font-size: 0.8rem;
 }
 
-@media (width < 620px) {
-  .prompt { min-height: 4.2em; font-size: 0.9rem }
+/* A phone, upright or on its side. */
+@media (width < 620px), (width < 1060px) and (height < 560px) {
+  .prompt { font-size: 0.9rem }
   .hand { gap: 0.3rem }
-  .move b { flex-direction: column; gap: 0; font-size: 0.85rem }
+  .move b { font-size: 1rem }
   .move small { display: none }
+}
+
+@media (width < 620px) {
+  .prompt { min-height: 4.2em }
+  .move b { flex-direction: column; gap: 0; font-size: 0.85rem }
 }

@@ -8,8 +8,19 @@
     linear-gradient(#28325a, #4b5487 60%);
 }
 
-/* Everything is placed in the drawings' own units, of which the house is 1280 wide. */
-.house { --unit: calc(100cqw / 1280); position: relative; height: calc(640 * var(--unit)) }
+/* Everything is placed in the drawings' own units, of which the house is --across wide. The tallest
+   thought bubble reaches up to --highest, and on a phone the house shrinks until that fits between
+   the toolbar and the cards. Elsewhere nothing sets --room-for-guests, and only the width counts. */
+.house {
+  --across: 1280;
+  --highest: 340;
+  --unit: min(100cqw / var(--across), var(--room-for-guests, 200cqw) / var(--highest));
+  position: relative;
+  width: calc(var(--across) * var(--unit));
+  height: calc(640 * var(--unit));
+  margin: auto;
+}
+
 .in-kitchen { --center: 155; --width: 310; --floor: 0 }
 .in-parlor { --center: 640; --width: 660; --floor: 0 }
 .in-porch { --center: 1125; --width: 310; --floor: 0 }
@@ -101,7 +112,7 @@
 
 /* On a phone, the kitchen and the porch go below the parlor. */
 @container (width < 520px) {
-  .house { --unit: calc(100cqw / 660); height: calc(980 * var(--unit)) }
+  .house { --across: 660; --highest: 690; height: calc(980 * var(--unit)) }
   .in-parlor { --center: 330; --floor: 350 }
   .in-kitchen { --center: 165; --width: 330 }
   .in-porch { --center: 495; --width: 330 }
