@@ -67,7 +67,8 @@ export async function withTab(steps) {
       return result.value;
     }
 
-    async function open(width, height) {
+    async function open(width, height, defaultFont = 16) {
+      await send("Page.setFontSizes", { fontSizes: { standard: defaultFont } });
       await send("Emulation.setDeviceMetricsOverride", { width, height, deviceScaleFactor: 1, mobile: false });
       await send("Emulation.setEmulatedMedia", { features: [{ name: "prefers-reduced-motion", value: "reduce" }] });
       await send("Storage.clearDataForOrigin", { origin, storageTypes: "local_storage" });
