@@ -40,7 +40,7 @@ main {
 
 /* A laptop has width to spare and no height, so the timetable goes beside the house. */
 @media (width >= 1200px) and (height < 820px) {
-  .page { max-width: max(78.25rem, 200dvh - 2rem) }
+  .page { max-width: max(79.5rem, 200dvh - 2rem) }
   .play { display: grid; grid-template-columns: 8.8rem minmax(0, 1fr); align-items: start }
   .play > :global(*) { grid-column: 2 }
   .play > .intro { grid-column: 1 / -1 }
