@@ -38,6 +38,7 @@ Going to another gathering shows its title and introduction.
 
 - At the usual font size, on a phone from 375 by 553 upright or 664 by 390 on its side, Hint, Undo and Redo stay in view. Picking a card leaves them, the prompt, the cards and every guest and bubble in view and uncovered. Smaller screens need only be playable by scrolling.
 - At any zoom up to 400%, scrolling brings each guest, bubble, card, tool and prompt into view, uncovered. Where there's no room for everything, the toolbar and the cards scroll with the page.
+- At any default font size from 16 to 24, the cards stay on their sheet, with their words whole and grown with the font, and the page doesn't scroll sideways. Cards that don't fit in one row go on to another.
 - On any screen, a hint or a refused Redo is brought into view, whether it was asked for by its button or its key.
 
 ## Invitations
@@ -123,7 +124,7 @@ One rule is checked whenever a gathering is made: it lists no guest twice, and h
 - Picking the current gathering in the album goes back to its game, or begins it again if that has ended.
 - After a move, the page stays for 2.4 seconds in the course in which it was made, and shows what it taught. Everything moves on together then, or as soon as you pick a card or ask for a hint.
 - The keyboard's focus ring has a contrast of at least 3 to 1 against what's behind it. In the house it's black on a white band, since no one color would do.
-- On a wide, short screen such as 1366 by 650, the timetable is beside the house, so that both are in view with the cards.
+- On a wide, short screen such as 1366 by 650, the timetable is beside the house, so that both are in view with the cards. If a larger font leaves no room for it there, it goes below the cards.
 - A phone is any screen that's under 620 pixels wide, or under 1060 wide and 560 high. There each tool has its icon above its word, so that all six fit in a row, and the cards leave out their summaries.
 - On a phone, the whole toolbar stays at the top and the cards at the bottom, from 320 by 544 upright or 560 by 360 on its side. Those sizes grow with the font. Picking a card then scrolls the page just far enough to show every guest between the two, and the house is drawn smaller if they wouldn't fit.
 - Going to another gathering, by Next or from the album, scrolls to the top on any size of screen.

@@ -47,7 +47,7 @@
 
 dl {
   display: grid;
-  grid-template-columns: repeat(auto-fill, minmax(16rem, 1fr));
+  grid-template-columns: repeat(auto-fill, minmax(min(16rem, 100%), 1fr));
   gap: 0.6rem 1.5rem;
   margin: 0;
 }

@@ -38,8 +38,9 @@ main {
 
 #below-cards { display: none }
 
-/* A laptop has width to spare and no height, so the timetable goes beside the house. */
-@media (width >= 1200px) and (height < 820px) {
+/* A laptop has width to spare and no height, so the timetable goes beside the house. A larger font
+   uses that width up. */
+@media (width >= 75rem) and (height < 820px) {
   .page { max-width: max(79.5rem, 200dvh - 2rem) }
   .play { display: grid; grid-template-columns: 8.8rem minmax(0, 1fr); align-items: start }
   .play > :global(*) { grid-column: 2 }

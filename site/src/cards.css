@@ -7,7 +7,8 @@
 
 .refusal { color: #b3202f }
 
-.hand { display: flex; gap: 0.6rem }
+/* The gap between rows leaves room for a count. */
+.hand { display: flex; flex-wrap: wrap; gap: 1rem 0.6rem }
 
 .move {
   position: relative;
@@ -49,7 +50,7 @@
 /* A phone, upright or on its side. */
 @media (width < 620px), (width < 1060px) and (height < 560px) {
   .prompt { font-size: 0.9rem }
-  .hand { gap: 0.3rem }
+  .hand { column-gap: 0.3rem }
   .move b { font-size: 1rem }
   .move small { display: none }
 }

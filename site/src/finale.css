@@ -10,6 +10,7 @@ h2 {
 }
 
 .epilogue { margin: 0.2rem 0 0.6rem; line-height: 1.35 }
+button { max-width: 100%; white-space: normal }
 small { flex: 1 1 16rem; line-height: 1.25 }
 
 .peanuts {

@@ -12,7 +12,7 @@ dt { display: flex; align-items: center; gap: 0.4rem; color: inherit; font-weigh
 
 .keys {
   display: grid;
-  grid-template-columns: repeat(auto-fill, minmax(12rem, 1fr));
+  grid-template-columns: repeat(auto-fill, minmax(min(12rem, 100%), 1fr));
   gap: 0 2rem;
   font-size: 0.9rem;
 }

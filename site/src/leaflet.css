@@ -11,5 +11,5 @@
 /* The page is dimmed enough for the ring's white band to stand out from all of it. */
 .leaflet::backdrop { background: #00000075 }
 
-header { display: flex; align-items: center; justify-content: space-between }
+header { display: flex; flex-wrap: wrap; align-items: center; justify-content: space-between }
 h2 { margin: 0; font-size: 1.6rem }

@@ -32,6 +32,7 @@ p { margin: 0.35rem 0 0; font-size: 0.95rem; line-height: 1.35 }
 
 .nerve {
   display: flex;
+  flex-wrap: wrap;
   align-items: center;
   gap: 0.15rem;
   min-height: 2.2rem;
@@ -41,7 +42,7 @@ p { margin: 0.35rem 0 0; font-size: 0.95rem; line-height: 1.35 }
   background: #efe2c6;
 }
 
-.nerve b { margin-right: auto }
+.nerve b { flex: 1 }
 .nerve.ready { background: #c8e3b0 }
 
 .vacancy {
