@@ -5,9 +5,13 @@ Pemberton's Pickles is being sold. Half the family knows, nobody will say so, an
     stet run --watch    # serves it at http://127.0.0.1:8080
     stet prove          # proves the claims
     stet test           # runs the tests, some of which need Chromium
-    stet test --scripts # also measures the focus ring and the speed of the built site
+    stet test --scripts # also measures the layout, the focus ring and the speed of the built site
 
 It's a page of HTML and SVG, written in Stet. Stet's pages are experimental, and this one has been tried only in Chromium.
+
+## An open question
+
+A damaged digit can turn one kept game's title into another's, as "Dinner 17" into "Dinner 1". If the moves of both are allowed there, nothing in the save says which is the real one. The first comes back, and the other is dropped at the next move in that gathering. Should the longer one win instead?
 
 ## How to play
 
@@ -35,6 +39,8 @@ The page remembers the last move that you made in each course of the gathering o
 Going to another gathering shows its title and introduction.
 
 ## Screens, zoom and fonts
+
+Within these limits, you can see and reach everything that a move needs.
 
 - At the usual font size, on a phone from 375 by 553 upright or 664 by 390 on its side, Hint, Undo and Redo stay in view. Picking a card leaves them, the prompt, the cards and every guest and bubble in view and uncovered. Smaller screens need only be playable by scrolling.
 - At any zoom up to 400%, scrolling brings each guest, bubble, card, tool and prompt into view, uncovered. Where there's no room for everything, the toolbar and the cards scroll with the page.
@@ -108,19 +114,20 @@ These are only tested.
 - That the timetable, goals, glasses, faces and panel agree with the house as it's drawn, in each pause and after it, through two games of each gathering.
 - The words of the endings, and the course that each of the diary's entries is under, in thousands of made-up games.
 - The focus ring, which is photographed at every stop of the Tab key on six screens, at the size of a desktop and of a phone.
-- All else that the page draws and says, including whom the diary names as witnesses, the keyboard, the phone's layout and Undo. Every thought bubble is read back through a won game of each gathering, and again as it's undone. The warnings about who'll be slighted are compared with how a game of each gathering comes out, and every face in the timetables is measured at four sizes of screen.
+- Screens, zoom and fonts. Chromium is asked what's on top of each guest, bubble, card, tool and prompt, on 45 sizes of phone and in four windows at eight zooms. The cards and the page's width are measured at five sizes of font on 14 screens. All of that is in Liberation Serif, with phones and zoom emulated. In a much wider typeface, a refusal on the shortest phone can push the top of the tallest bubble under the toolbar.
+- All else that the page draws and says, including whom the diary names as witnesses, the keyboard and Undo. Every thought bubble is read back through a won game of each gathering, and again as it's undone. The warnings about who'll be slighted are compared with how a game of each gathering comes out, and every face in the timetables is measured at four sizes of screen.
 
 One rule is checked whenever a gathering is made: it lists no guest twice, and has insiders, who are all guests.
 
 ## Where the brief was silent
 
 - An ally is someone who, as you know, knows that you know.
-- Gran and Vivian resent really being last, since the family compares notes afterward. A tie for last place counts, but someone who arrives knowing is never last.
+- Gran and Vivian resent really being last, since the family compares notes afterward. A tie for last place counts, but someone who arrives knowing is never last. Nobody counts as last to hear until every guest knows.
 - Pip and Vivian speak unasked, as soon as they're ready and have company. If both are ready, the one who's first on the guest list speaks. Any announcement ends the evening.
 - An outburst straight after a move is in that move's entry in the diary. One that comes as a course begins has its own entry, under that course.
 - Someone who knows, and misses the announcement, is still keeping quiet. So some elephant is left.
 - A game that's brought back opens with the first insider's thoughts in the panel, and with none of them marked as new.
-- Each tab reloads to its own gathering, and a new tab goes by the last one that any tab opened. If two tabs play the same gathering, the one that last moved, undid or restarted decides what's kept.
+- Each tab reloads to its own gathering, and a new tab goes by the last one that any tab opened. If two tabs play the same gathering, the one that last moved, undid or restarted decides what's kept, even over a longer game.
 - Picking the current gathering in the album goes back to its game, or begins it again if that has ended.
 - After a move, the page stays for 2.4 seconds in the course in which it was made, and shows what it taught. Everything moves on together then, or as soon as you pick a card or ask for a hint.
 - The keyboard's focus ring has a contrast of at least 3 to 1 against what's behind it. In the house it's black on a white band, since no one color would do.
@@ -132,6 +139,8 @@ One rule is checked whenever a gathering is made: it lists no guest twice, and h
 - Redo, like Undo, leaves the panel on whoever's thoughts you were reading.
 - Picking the current gathering in the album isn't going to another, so Redo forgets nothing.
 - The album lists an invitation as half played only if its kept game would come back.
+- A click on a tooltip only closes it.
+- On a phone, the balloon of an announcement from the porch can overlap the parlor.
 - A shortcut acts once, however long its key is held.
 
 ## The code
