@@ -9,10 +9,6 @@ Pemberton's Pickles is being sold. Half the family knows, nobody will say so, an
 
 It's a page of HTML and SVG, written in Stet. Stet's pages are experimental, and this one has been tried only in Chromium.
 
-## An open question
-
-A damaged digit can turn one kept game's title into another's, as "Dinner 17" into "Dinner 1". If the moves of both are allowed there, nothing in the save says which is the real one. The first comes back, and the other is dropped at the next move in that gathering. Should the longer one win instead?
-
 ## How to play
 
 Choose a move, and then the people who make it. Each move takes one course, and people change rooms between courses, as the timetable shows.
@@ -76,7 +72,7 @@ It keeps the endings that you've reached, and each gathering's half-played game.
 - A card that's only been picked up isn't kept, nor is a hint.
 - If a kept game can't be read, or has a move that isn't allowed, that gathering begins again, and nothing else is lost.
 - Every kept game that can still be read comes back, and every such ending counts, whatever has happened to the rest of the save.
-- If damage leaves two games under one title, the first whose moves are allowed comes back.
+- If damage leaves two games under one title, the first whose moves are allowed comes back. The other is dropped at the next move in that gathering.
 - A saved title that's no gathering's, such as "Supper 1000" or "Supper 017", is never opened, listed or counted among its kind. It stays in the save, and its ending still counts as found.
 
 ## The rules that it keeps
