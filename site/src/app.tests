@@ -1,5 +1,5 @@
 import test_tabs { BrowserTab, css, open_tab, wait }
-import ./playing { open_gathering, pick, pick_card, play }
+import ./playing { diary_in, open_gathering, pick, pick_card, play, prompt_in, undo }
 
 with test_tabs
 
@@ -76,7 +76,7 @@ test "a hint follows the game, and admits when it's too late" {
   play(tab, [:whisper(:walter, :june)])
   expect not tab.is_visible("“Have Walter whisper to Gran.”")
   tab.click("Hint")
-  expect tab.has_text(css(".prompt"), "There’s no way to three peanuts from here.")
+  expect prompt_in(tab).contains("There’s no way to three peanuts from here.")
 }
 
 fn hint_in(tab: BrowserTab) -> Text {
@@ -166,7 +166,7 @@ test "of all that the toolbar leads to, only Undo and Restart take back a gather
   tab = open_tab("/")
   open_gathering(tab, "Thin Walls")
   play(tab, [:remark(:walter), :wait])
-  diary = tab.texts(css(".diary li"))
+  diary = diary_in(tab)
 
   expect tab.is_disabled("Redo")
   tools = tab.texts(css("nav button:enabled")).filter(tool => tool != "Undo" and tool != "Restart")
@@ -184,9 +184,9 @@ test "of all that the toolbar leads to, only Undo and Restart take back a gather
   }
 
   if tab.has_text(css(".intro"), "Thin Walls") {
-    expect tab.texts(css(".diary li")) == diary
+    expect diary_in(tab) == diary
     tab.click("Undo")
-    expect tab.texts(css(".diary li")) == diary[..1]
+    expect diary_in(tab) == diary[..1]
   }
 }
 

@@ -1,12 +1,12 @@
 import test_tabs { css, open_tab }
-import ./playing { open_gathering, play }
+import ./playing { ending_in, open_gathering, play }
 
 with test_tabs
 
 test "the best ending earns three peanuts, and leads on to the next gathering" {
   tab = open_tab("/")
   play(tab, [:whisper(:walter, :gran), :whisper(:walter, :june), :toast(:walter)])
-  expect tab.texts(css(".finale h2")) == ["The Elephant Takes Its Leave"]
+  expect ending_in(tab) == "The Elephant Takes Its Leave"
   expect tab.count(css(".finale .earned")) == 3 and tab.count(css(".move")) == 0
   expect tab.count(css(".departing")) == 1 and tab.is_visible("SOLD")
   tab.click("Next: Thin Walls")
@@ -31,7 +31,7 @@ test "an ending names whoever it went wrong for" {
 test "if nobody speaks, the elephant stays" {
   tab = open_tab("/")
   play(tab, [:wait, :wait, :wait, :wait])
-  expect tab.texts(css(".finale h2")) == ["The Elephant Moves In"]
+  expect ending_in(tab) == "The Elephant Moves In"
   expect tab.count(css(".finale .earned")) == 0 and tab.is_visible("Parlor, with 2-ton elephant")
 }
 
@@ -39,7 +39,7 @@ test "a game can be finished when there's no room to save it" {
   tab = open_tab("/")
   tab.set_storage_full(true)
   play(tab, [:whisper(:walter, :gran), :toast(:walter)])
-  expect tab.texts(css(".finale h2")) == ["What Did I Miss?"]
+  expect ending_in(tab) == "What Did I Miss?"
 }
 
 test "The Scene doesn't say that nobody came to Vivian when Walter just did" {

@@ -2,8 +2,8 @@
 import test_tabs { BoundingBox, BrowserTab, css, open_tab, wait }
 import ./moves { Move }
 import ./playing {
-  expect_position, follow_hint, follow_hints_to_the_end, is_within, open_gathering, pick, pick_card,
-  play, title_on_screen, type_invitation,
+  ending_in, expect_position, follow_hint, follow_hints_to_the_end, has_ended, is_within,
+  open_gathering, pick, pick_card, play, prompt_in, title_on_screen, type_invitation,
 }
 
 with test_tabs
@@ -28,7 +28,7 @@ test "on a laptop, the house, the cards and the timetable are all in view, all t
   set_time_limit(120s)
   laptop = BoundingBox { x: 0.0, y: 0.0, width: 1366.0, height: 650.0 }
   tab = open_on(laptop, each("The Centenary", "Banquet 1"))
-  while tab.count(css(".finale")) == 0 {
+  while not has_ended(tab) {
     expect tab.count(css(".timetable li")) == 6 and tab.count(css(".move")) == 5
     expect_in_view_and_apart(tab.bounding_boxes(css("h1, .stage, .move, .timetable li")), laptop)
     follow_hint(tab)
@@ -67,7 +67,7 @@ test "on a phone, a whisper can be made, undone and redone with no scrolling onc
     expect tab.bounding_box(css(".stage")) == house
   }
 
-  expect tab.has_text(css(".prompt"), "Walter whispers to June")
+  expect prompt_in(tab).contains("Walter whispers to June")
   for tool in ["Undo", "Redo"] {
     expect_tools_in_view(tab)
     tab.tap(tool)
@@ -98,14 +98,14 @@ test "on a phone, the toolbar stays in view at the foot of the page and at an en
   expect tab.bounding_box(css(".stage")).y < -200.0
   expect is_within(tab.bounding_box(css("nav")), phone)
   play(tab, [:toast(:walter)])
-  expect tab.count(css(".finale")) == 1
+  expect has_ended(tab)
   expect_tools_in_view(tab)
 }
 
 test "on a phone, every guest is uncovered at each pick, wherever the page was scrolled to" {
   set_time_limit(120s)
   tab = open_on(phone, each("The Centenary", "Banquet 1"))
-  while tab.count(css(".finale")) == 0 {
+  while not has_ended(tab) {
     tab.click(css(".diary h2"))
     tab.press("t")
     expect_guests_uncovered(tab)
@@ -131,7 +131,7 @@ test "on a phone, a hint or a refused Redo is brought into view, and only if it'
   tab.scroll_by(css(".prompt"), 0.0, 5000.0)
   expect tab.bounding_box(css(".prompt")).y < 0.0
   tab.tap(tool)
-  expect tab.has_text(css(".prompt"), answer)
+  expect prompt_in(tab).contains(answer)
   expect_in_view_and_apart(tab.bounding_boxes(css("nav, .prompt")), phone)
 
   tab.scroll_by(css(".prompt"), 0.0, -5000.0)
@@ -198,7 +198,7 @@ test "zoomed in, Sunday Tea can be won by scrolling and clicking" {
     }
   }
 
-  expect tab.texts(css(".finale h2")) == ["The Elephant Takes Its Leave"]
+  expect ending_in(tab) == "The Elephant Takes Its Leave"
   expect is_within(scroll_to(tab, "Next: Thin Walls", screen), screen)
   tab.click("Next: Thin Walls")
   expect title_on_screen(tab) == "Thin Walls"
@@ -238,7 +238,7 @@ test "on any screen, a hint or a refused Redo is in view once it's asked for, by
       for is_by_key in [true, false] {
         tab.scroll_by(css("html"), 0.0, distance)
         if is_by_key { tab.press(key) } else { tab.click(tool) }
-        expect tab.has_text(css(".prompt"), answer)
+        expect prompt_in(tab).contains(answer)
         expect_prompt_uncovered(tab, screen)
       }
     }

@@ -5,7 +5,8 @@ import ./family { Person }
 import ./gatherings
 import ./invitations { Invitation, Kind }
 import ./playing {
-  follow_hint, follow_hints_to_the_end, open_gathering, play, title_on_screen, type_invitation,
+  ending_in, follow_hint, follow_hints_to_the_end, open_gathering, play, title_on_screen,
+  type_invitation,
 }
 import ./progress { Progress, Result }
 import ./shelf { KeptGame, Shelf }
@@ -42,7 +43,7 @@ test "winning Supper 1 is counted, and leads on to Supper 2" {
   tab.click(css(".offer button", showing: "Supper 1"))
   expect title_on_screen(tab) == "Supper 1" and tab.count(css(".intro .earned")) == 0
   follow_hints_to_the_end(tab)
-  expect tab.texts(css(".finale h2")) == ["The Elephant Takes Its Leave"]
+  expect ending_in(tab) == "The Elephant Takes Its Leave"
   expect tab.count(css(".intro .earned")) == 3
   tab.click("Undo")
   expect tab.texts(css(".move .left")) == ["0 left", "0 left", "0 left"]

@@ -4,8 +4,8 @@ import ./advice
 import ./evening { Evening }
 import ./gatherings
 import ./playing {
-  expect_position, open_gathering, pick, pick_card, play, title_on_screen, type_invitation,
-  whole_picture,
+  diary_in, expect_position, open_gathering, pick, pick_card, play, title_on_screen,
+  type_invitation, whole_picture,
 }
 
 with test_tabs
@@ -18,7 +18,7 @@ test "a reload brings back the game, its diary and every step of Undo" {
   expect tab.has_text(css(".intro"), "The Centenary.")
   expect_position(tab, "Goose", 5)
   expect tab.texts(css(".move .left")) == ["1 left", "2 left", "0 left"]
-  expect tab.count(css(".diary li")) == 2
+  expect diary_in(tab).size == 2
   tab.click("Undo")
   expect_position(tab, "Gherkins", 2)
   tab.reload()
@@ -78,7 +78,7 @@ test "Next brings back the next gathering's game" {
   play(tab, [:wait, :wait, :wait, :wait])
   tab.click("Next: Thin Walls")
   expect_position(tab, "Soup", 3)
-  expect tab.count(css(".diary li")) == 1 and tab.is_enabled("Undo")
+  expect diary_in(tab).size == 1 and tab.is_enabled("Undo")
 }
 
 test "a kept game that's damaged or isn't allowed begins again, and nothing else is lost" {
@@ -135,7 +135,7 @@ test "a misspelled name at the top of the save costs no game that can still be r
   if is_remark_damaged {
     expect tab.is_visible("Now: Sherry") and tab.is_disabled("Undo")
   } else {
-    expect tab.is_visible("Now: Soup") and tab.has_text(css(".diary li"), "Walter mutters")
+    expect tab.is_visible("Now: Soup") and diary_in(tab)[0].contains("Walter mutters")
   }
 }
 
@@ -147,7 +147,7 @@ test "a game whose title is damaged into another's doesn't take that one's place
   play(tab, [:wait, :wait])
   damage_games(tab, "Banquet 2", "Banquet 1")
   tab.reload()
-  expect title_on_screen(tab) == "Banquet 1" and tab.count(css(".diary li")) == 2
+  expect title_on_screen(tab) == "Banquet 1" and diary_in(tab).size == 2
 }
 
 test "neither a card that's only been picked up nor a hint is kept" {
@@ -260,6 +260,6 @@ test "any run of moves, Undo, Restart, the album and reloads leaves each game wh
     wait(3s)
     wanted = games[on_screen][games[on_screen].size - 1]
     expect tab.is_visible("Now: {wanted.party.course.title}")
-    expect tab.count(css(".diary li")) == wanted.beats.size
+    expect diary_in(tab).size == wanted.beats.size
   }
 }

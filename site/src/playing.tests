@@ -1,4 +1,4 @@
-// Steps that the page tests share.
+// What the page tests share: steps to take, and then ways to read the page.
 import test_tabs { BoundingBox, BrowserTab, css, role, wait }
 import ./family { Person }
 import ./moves { Card, Move }
@@ -16,9 +16,20 @@ pub fn play(tab: BrowserTab, steps: [Move]) {
   }
 }
 
+pub fn undo(tab: BrowserTab, count: Int) {
+  for _ in 0..count { tab.click("Undo") }
+}
+
 pub fn open_gathering(tab: BrowserTab, title: Str) {
   tab.click("Gatherings")
   tab.click(css(".invitation", showing: title))
+}
+
+pub fn type_invitation(tab: BrowserTab, kind: Str, number: Str) {
+  tab.click("Gatherings")
+  tab.type("Kind", kind)
+  tab.type("Number", number)
+  tab.click("Open")
 }
 
 // Asks for a hint, and makes the move that it names.
@@ -30,11 +41,26 @@ pub fn follow_hint(tab: BrowserTab) {
 }
 
 pub fn follow_hints_to_the_end(tab: BrowserTab) {
-  while tab.count(css(".finale")) == 0 { follow_hint(tab) }
+  while not has_ended(tab) { follow_hint(tab) }
 }
 
 pub fn title_on_screen(tab: BrowserTab) -> Text {
   tab.texts(css(".intro strong")).join("").replace(".", "")
+}
+
+pub fn prompt_in(tab: BrowserTab) -> Text { text_if_shown(tab, ".prompt") }
+
+pub fn diary_in(tab: BrowserTab) -> List<Text> { tab.texts(css(".diary li")) }
+
+pub fn ending_in(tab: BrowserTab) -> Text { text_if_shown(tab, ".finale h2") }
+
+pub fn has_ended(tab: BrowserTab) -> Bool { not ending_in(tab).is_empty() }
+
+// The words of something that the page shows once, or "" while it doesn't.
+fn text_if_shown(tab: BrowserTab, selector: Str) -> Text {
+  found = tab.texts(css(selector))
+  expect found.size <= 1
+  found.join("")
 }
 
 pub fn expect_position(tab: BrowserTab, course: Str, tons: Int) {
@@ -51,13 +77,6 @@ pub fn whole_picture(tab: BrowserTab, guests: [Person]) -> List<Text> {
   }
 
   screens
-}
-
-pub fn type_invitation(tab: BrowserTab, kind: Str, number: Str) {
-  tab.click("Gatherings")
-  tab.type("Kind", kind)
-  tab.type("Number", number)
-  tab.click("Open")
 }
 
 pub fn is_within(inner: BoundingBox, outer: BoundingBox) -> Bool {

@@ -5,20 +5,13 @@ import ./advice
 import ./evening { Evening }
 import ./gatherings
 import ./moves { Move }
-import ./playing { expect_position, open_gathering, pick, pick_card, play, whole_picture }
+import ./playing {
+  diary_in, ending_in, expect_position, open_gathering, pick, pick_card, play, prompt_in, undo,
+  whole_picture,
+}
 import ./story
 
 with test_tabs
-
-fn undo(tab: BrowserTab, count: Int) {
-  for _ in 0..count { tab.click("Undo") }
-}
-
-fn diary(tab: BrowserTab) -> List<Text> { tab.texts(css(".diary li")) }
-
-fn ending(tab: BrowserTab) -> Text { tab.texts(css(".finale h2")).join("") }
-
-fn prompt(tab: BrowserTab) -> Text { tab.texts(css(".prompt")).join("") }
 
 test "Y redoes two whispers, without waiting for the first one's pause" {
   tab = open_tab("/")
@@ -33,7 +26,7 @@ test "Y redoes two whispers, without waiting for the first one's pause" {
   wait(3s)
   expect_position(tab, "Scones", 4)
   expect tab.texts(css(".move .left")) == ["0 left"] and tab.is_disabled("Redo")
-  expect diary(tab) == [
+  expect diary_in(tab) == [
     "Coats off. Walter whispers to Gran, who had no idea. They’re allies now.",
     "Tea. Walter whispers to June, who had no idea. They’re allies now. Gran notices, and can tell what it’s about.",
   ]
@@ -43,15 +36,15 @@ test "one move can be changed and the rest redone, and the new ending counts" {
   tab = open_tab("/")
   open_gathering(tab, "Thin Walls")
   play(tab, [:remark(:walter), :remark(:june), :remark(:felix), :toast(:june)])
-  expect ending(tab) == "The Elephant Moves In" and diary(tab)[3].contains("absent friends")
+  expect ending_in(tab) == "The Elephant Moves In" and diary_in(tab)[3].contains("absent friends")
   undo(tab, 3)
   expect tab.is_visible("Now: Soup")
   play(tab, [:remark(:gran)])
   tab.click("Redo")
-  expect diary(tab).size == 3 and diary(tab)[2].starts_with("Pie. Felix mutters")
+  expect diary_in(tab).size == 3 and diary_in(tab)[2].starts_with("Pie. Felix mutters")
   tab.click("Redo")
-  expect diary(tab)[3] == "Coffee. June taps a glass, and says it out loud."
-  expect ending(tab) == "The Elephant Takes Its Leave"
+  expect diary_in(tab)[3] == "Coffee. June taps a glass, and says it out loud."
+  expect ending_in(tab) == "The Elephant Takes Its Leave"
   tab.reload()
   tab.click("Gatherings")
   expect tab.count(css(".invitations > :nth-child(2) .earned")) == 3
@@ -64,35 +57,35 @@ test "a move that's redone teaches what it does now, and not what it did before"
   play(tab, [:whisper(:walter, :june), :remark(:june)])
   play(tab, [:glance(:gran, :walter), :glance(:walter, :vivian)])
   tab.click(role(:tab, "Walter"))
-  expect ending(tab) == "The Scene" and tab.count(css(".second.of-gran")) == 1
+  expect ending_in(tab) == "The Scene" and tab.count(css(".second.of-gran")) == 1
   undo(tab, 2)
   play(tab, [:glance(:vivian, :walter)])
   tab.click("Redo")
   wait(3s)
-  expect diary(tab)[3..]
+  expect diary_in(tab)[3..]
     == ["Trifle. Walter holds Vivian’s eye, knowing that Vivian knows. They’re allies now."]
   tab.click(role(:tab, "Walter"))
-  expect ending(tab) == "" and tab.count(css(".second.of-gran")) == 0
+  expect ending_in(tab) == "" and tab.count(css(".second.of-gran")) == 0
   expect tab.is_visible("Now: Portrait") and tab.is_disabled("Redo")
 }
 
 test "Redo outlasts Play it again, clears a card and a hint, and makes a course's latest move" {
   tab = open_tab("/")
   play(tab, [:whisper(:walter, :gran), :wait, :toast(:walter)])
-  expect ending(tab) == "The Bombshell" and tab.is_disabled("Redo")
+  expect ending_in(tab) == "The Bombshell" and tab.is_disabled("Redo")
   tab.click("Play it again")
   tab.click("Hint")
   pick_card(tab, :toast)
   expect tab.count(css(".move[aria-pressed=true]")) == 1
   tab.click("Redo")
-  expect prompt(tab) == "Walter whispers to Gran, who had no idea. They’re allies now."
+  expect prompt_in(tab) == "Walter whispers to Gran, who had no idea. They’re allies now."
   expect tab.count(css(".move[aria-pressed=true]")) == 0
   play(tab, [:whisper(:walter, :june)])
   undo(tab, 1)
   tab.click("Redo")
-  expect diary(tab).size == 2 and diary(tab)[1].starts_with("Tea. Walter whispers to June")
+  expect diary_in(tab).size == 2 and diary_in(tab)[1].starts_with("Tea. Walter whispers to June")
   tab.click("Redo")
-  expect ending(tab) == "The Elephant Takes Its Leave"
+  expect ending_in(tab) == "The Elephant Takes Its Leave"
 }
 
 test "a reload, or another gathering, forgets all but the kept game's moves" {
@@ -120,7 +113,7 @@ test "picking the current gathering in the album forgets nothing, even if it has
   open_gathering(tab, "Sunday Tea")
   expect_position(tab, "Coats off", 2)
   for _ in 0..3 { tab.click("Redo") }
-  expect ending(tab) == "The Bombshell"
+  expect ending_in(tab) == "The Bombshell"
 }
 
 test "a remembered move that's no longer allowed is refused with the reason, and isn't forgotten" {
@@ -135,14 +128,15 @@ test "a remembered move that's no longer allowed is refused with the reason, and
   }
 
   tab.click("Redo")
-  expect prompt(tab) == "Can’t redo “Have Gran whisper to June.” Gran doesn’t know the secret yet."
+  expect prompt_in(tab)
+    == "Can’t redo “Have Gran whisper to June.” Gran doesn’t know the secret yet."
   expect_position(tab, "Tea", 3)
-  expect diary(tab).size == 1 and tab.stored(:local, "games") == saved
+  expect diary_in(tab).size == 1 and tab.stored(:local, "games") == saved
   undo(tab, 1)
-  expect tab.is_disabled("Undo") and prompt(tab).starts_with("Choose a move")
+  expect tab.is_disabled("Undo") and prompt_in(tab).starts_with("Choose a move")
   play(tab, [:whisper(:walter, :gran)])
   tab.click("Redo")
-  expect prompt(tab).starts_with("Gran whispers to June")
+  expect prompt_in(tab).starts_with("Gran whispers to June")
 }
 
 test "Redo can't play a card that has been spent, and the courses after it keep their moves" {
@@ -151,10 +145,10 @@ test "Redo can't play a card that has been spent, and the courses after it keep 
   undo(tab, 3)
   play(tab, [:whisper(:walter, :june)])
   tab.press("y")
-  expect prompt(tab) == "Can’t redo “Have Walter whisper to June.” You have none of those left."
+  expect prompt_in(tab) == "Can’t redo “Have Walter whisper to June.” You have none of those left."
   play(tab, [:wait])
   tab.press("y")
-  expect ending(tab) == "The Elephant Takes Its Leave"
+  expect ending_in(tab) == "The Elephant Takes Its Leave"
 }
 
 test "Y does nothing while Redo is disabled" {
@@ -185,7 +179,7 @@ test "a held Y redoes one move" {
   undo(tab, 2)
   tab.key_down("y")
   tab.key_repeat("y")
-  expect diary(tab).size == 1
+  expect diary_in(tab).size == 1
 }
 
 test "a hint takes no notice of what's remembered" {
@@ -212,8 +206,8 @@ test "each tab remembers its own moves, and takes in a game that it brings back 
   open_gathering(first, "Sunday Tea")
   undo(first, 1)
   for _ in 0..3 { first.click("Redo") }
-  expect diary(first)[0].starts_with("Coats off. Walter whispers to June")
-  expect diary(first).size == 3 and ending(first) != "" and second.is_disabled("Redo")
+  expect diary_in(first)[0].starts_with("Coats off. Walter whispers to June")
+  expect diary_in(first).size == 3 and ending_in(first) != "" and second.is_disabled("Redo")
 }
 
 test "undoing any number of moves and redoing as many leads back to the game, and every thought" {
@@ -276,7 +270,7 @@ test "any run of moves, Undo, Redo, Restart and the album leaves the game where 
         tab.press("y")
         if not game.is_over and remembered.get(course) is some(move) {
           is_allowed = advice.legal_moves(game).has(move)
-          expect prompt(tab).starts_with("Can’t redo") == not is_allowed
+          expect prompt_in(tab).starts_with("Can’t redo") == not is_allowed
           if is_allowed { made.push(move) }
         }
       }
@@ -287,7 +281,7 @@ test "any run of moves, Undo, Redo, Restart and the album leaves the game where 
     expect tab.is_enabled("Redo") == (not game.is_over and remembered.has(game.party.course.title))
     wait(3s)
     expect tab.is_visible("Now: {game.party.course.title}")
-    expect diary(tab).map(entry => entry.cut_text(". ").1 else "").join("|")
+    expect diary_in(tab).map(entry => entry.cut_text(". ").1 else "").join("|")
       == story.so_far(game).join("|").replace("\n", " ")
   }
 }
