@@ -27,6 +27,17 @@ test "people walk on once a move has played out, or as soon as the next one is b
   expect tab.is_visible("Felix, in the kitchen") and tab.count(css(".speech")) == 0
 }
 
+test "a toast that comes to nothing has a pause, and a wait has none" {
+  tab = open_tab("/")
+  play(tab, [:toast(:walter)])
+  expect tab.is_visible("Now: Coats off")
+  expect tab.texts(css(".of-walter .speech")) == ["To… er… the new gutters!"]
+  wait(3s)
+  expect tab.is_visible("Now: Tea")
+  play(tab, [:wait])
+  expect tab.is_visible("Now: Scones") and tab.count(css(".speech")) == 0
+}
+
 test "Undo stops a move that's still playing out" {
   tab = open_tab("/")
   play(tab, [:whisper(:walter, :gran)])

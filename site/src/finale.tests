@@ -1,5 +1,5 @@
 import test_tabs { css, open_tab }
-import ./playing { ending_in, open_gathering, play }
+import ./playing { ending_in, follow_hints_to_the_end, open_gathering, play }
 
 with test_tabs
 
@@ -26,6 +26,21 @@ test "an ending names whoever it went wrong for" {
   play(tab, [:whisper(:walter, :june), :wait, :toast(:walter)])
   expect tab.has_text(css(".epilogue"), "Gran turns out to have heard last.")
   expect tab.count(css(".finale .earned")) == 1 and tab.count(css(".of-gran .cross")) == 1
+}
+
+test "a lesser ending says how to do better, and winning the last of the seven says where to look" {
+  set_time_limit(120s)
+  tab = open_tab("/")
+  play(tab, [:whisper(:walter, :gran), :wait, :toast(:walter)])
+  expect ending_in(tab) == "The Bombshell"
+  expect tab.texts(css(".finale small")) == [
+    "For three peanuts: A toast to the whole family, when they all know already and nobody proud heard last.",
+  ]
+
+  open_gathering(tab, "The Centenary")
+  follow_hints_to_the_end(tab)
+  expect tab.texts(css(".finale small"))
+    == ["That was the last of the seven. Look under Gatherings for any endings that you missed."]
 }
 
 test "if nobody speaks, the elephant stays" {

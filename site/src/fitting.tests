@@ -64,6 +64,37 @@ fn expect_introduced(tab: BrowserTab, title: Str, screen: BoundingBox) {
   expect not tab.bounding_boxes(css("nav, .controls")).any(other => other.overlaps(intro))
 }
 
+// Where one layout gives way to another.
+
+test "the cards leave out their summaries just on a phone" {
+  set_time_limit(120s)
+  (screen, has_summaries) = each(
+    (sized(619.0, 700.0), false),
+    (sized(1059.0, 559.0), false),
+    (sized(620.0, 700.0), true),
+    (sized(1059.0, 560.0), true),
+    (sized(1060.0, 559.0), true),
+  )
+  expect open_on(screen, "Sunday Tea").is_visible("Tell one person") == has_summaries
+}
+
+test "the toolbar stays at the top just on a phone that has room for it" {
+  set_time_limit(120s)
+  (screen, does_stay) = each(
+    (sized(320.0, 544.0), true),
+    (sized(560.0, 360.0), true),
+    (sized(320.0, 543.0), false),
+    (sized(319.0, 544.0), false),
+    (sized(560.0, 359.0), false),
+    (sized(559.0, 360.0), false),
+  )
+  tab = open_on(screen, "Sunday Tea")
+  tab.scroll_by(css("html"), 0.0, 5000.0)
+  expect tab.bounding_box(css("h1")).y < 0.0
+  toolbar = tab.bounding_box(css("nav"))
+  if does_stay { expect toolbar.y == 0.0 } else { expect not toolbar.overlaps(screen) }
+}
+
 // A whole game, on a laptop and zoomed in.
 
 test "on a laptop, the house, the cards and the timetable are all in view, all through a game" {

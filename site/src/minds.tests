@@ -27,6 +27,16 @@ test "the bubbles nest three deep, and differ from one head to the next" {
     == ["Felix knows", "…and can’t tell whether anyone else does."]
 }
 
+test "Undo and Redo leave the panel where it is, and Restart turns it to the first insider" {
+  tab = open_tab("/")
+  play(tab, [:wait, :whisper(:walter, :gran)])
+  tab.click(role(:tab, "Felix"))
+  for (tool, thinker) in [("Undo", "Felix"), ("Redo", "Felix"), ("Restart", "Walter")] {
+    tab.click(tool)
+    expect tab.texts(css(".first b")) == ["{thinker} knows"]
+  }
+}
+
 test "only those who know have a bubble over their head" {
   tab = open_tab("/")
   play(tab, [:wait, :wait, :whisper(:walter, :gran)])
