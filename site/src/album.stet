@@ -9,9 +9,10 @@ import ./gatherings { Gathering }
 import ./invitations { Invitation, Kind, last_number }
 import ./leaflet { Leaflet }
 import ./lookup { Lookup }
+import ./saves
 
 pub view Album(on.close) {
-  live found = Ending.all.count(ending => game.achieved.has_seen(ending))
+  live found = Ending.all.count(ending => saves.endings_reached.has_seen(ending))
 
   fn open(chosen: Gathering) {
     is_under_way = chosen.title == game.gathering.title and not game.on_stage.is_over
@@ -32,10 +33,12 @@ pub view Album(on.close) {
     <h3>"Invitations"</h3>
     <div class="offers">
       for kind in Kind.all {
-        offered = calendar.offer(game.achieved, kind).gathering()
+        offered = calendar.offer(saves.endings_reached, kind).gathering()
         <div class="offer">
           <Tile label={offered.title} gathering={offered} on.pick={open(offered)}/>
-          <p>"{kind.plural} won: {calendar.count_won(game.achieved, kind)} of {last_number}"</p>
+          <p>
+            "{kind.plural} won: {calendar.count_won(saves.endings_reached, kind)} of {last_number}"
+          </p>
         </div>
       }
     </div>
@@ -44,7 +47,7 @@ pub view Album(on.close) {
     <h3>"Endings found: {@found} of {Ending.all.size}"</h3>
     <dl>
       for ending in Ending.all {
-        is_seen = game.achieved.has_seen(ending)
+        is_seen = saves.endings_reached.has_seen(ending)
         <div class.unseen={not is_seen}>
           <dt>
             if is_seen { {ending.title} } else { "Not found yet" }<Peanuts count={ending.peanuts}/>
@@ -66,13 +69,13 @@ view Tile(label: Str, gathering: Gathering, on.pick) {
     <span>
       for guest in gathering.guests { <Cameo person={guest}/> }
     </span>
-    <Peanuts count={game.achieved.peanuts(gathering.title)}/>
+    <Peanuts count={saves.endings_reached.peanuts(gathering.title)}/>
   </button>
 }
 
 view HalfPlayed(on.pick: Invitation) {
-  live begun = calendar.half_played(game.shelved)
-  live tally = game.achieved.tally()
+  live begun = calendar.half_played(saves.kept_games)
+  live tally = saves.endings_reached.tally()
 
   if not @begun.is_empty() {
     <h3>"Half played"</h3>

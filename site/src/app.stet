@@ -11,6 +11,7 @@ import ./help { Help }
 import ./house { House }
 import ./invitations { Invitation }
 import ./minds { Minds }
+import ./saves
 import ./timetable { Timetable }
 
 var shows_album = false
@@ -72,7 +73,7 @@ view Intro() {
   <p class="intro">
     <strong>"{@title}. "</strong>
     if Invitation.from_title(@title) is not none {
-      <span class="best"><Peanuts count={game.achieved.peanuts(@title)}/></span>
+      <span class="best"><Peanuts count={saves.endings_reached.peanuts(@title)}/></span>
     }
     {game.gathering.intro}
   </p>

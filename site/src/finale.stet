@@ -4,6 +4,7 @@ import ./endings { Ending, most_peanuts }
 import ./epilogues
 import ./game
 import ./gatherings
+import ./saves
 
 pub view Finale(ending: Ending) {
   <div class="finale" tabindex="-1" autofocus>
@@ -13,7 +14,7 @@ pub view Finale(ending: Ending) {
       <button class.primary={ending != :together} on.click={game.start_again()}>
         "Play it again"
       </button>
-      if calendar.after(game.gathering.title, game.achieved) is some(next) {
+      if calendar.after(game.gathering.title, saves.endings_reached) is some(next) {
         <button class.primary={ending == :together} on.click={game.open(next)}>
           "Next: {next.title}"
         </button>

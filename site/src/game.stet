@@ -1,5 +1,4 @@
 // The game that's being played, and the move that the player is putting together.
-import storage
 import extra/undo
 import ./advice { Hint }
 import ./calendar
@@ -7,9 +6,9 @@ import ./evening { Beat, Evening }
 import ./family { Person }
 import ./gatherings { Gathering }
 import ./moves { Card, Move, Refusal }
-import ./progress { Progress, Result }
+import ./progress { Result }
 import ./recall { Recall }
-import ./shelf { Shelf }
+import ./saves
 
 const replay_time = 2400ms
 
@@ -37,32 +36,21 @@ pub var known_before = @evening.party.known
 var history = undo.History<Evening>.new()
 var recall = Recall()
 
-live saved = storage.slot("progress", Progress {}, from_text: Progress.from_save)
-live kept = storage.slot("games", Shelf {}, from_text: Shelf.from_save)
-
-// The title of the gathering that's on screen. A new tab goes by the last that any tab opened.
-live opened_here = storage.slot("opened", "", area: :session, shows_notice: false)
-live opened_last = storage.slot("opened_last", "", shows_notice: false)
-
-pub live achieved = @saved.value
-pub live shelved = @kept.value
 pub live on_stage = @replay?.scene else @evening
 pub live has_one_move_left = @evening.courses_to_come.is_empty() and not @evening.is_over
 pub live can_undo = @history.can_undo()
 pub live can_redo = @recall.next_move(@evening) is not none
 
 task resume {
-  left_at = @opened_here.found else @opened_last.value
-  open(calendar.opening(left_at, @kept.value, @achieved))
+  open(calendar.opening(saves.last_opened(), saves.kept_games, saves.endings_reached))
 }
 
 // Brings back a gathering's half-played game, or else begins it.
 pub fn open(chosen: Gathering) {
   if chosen.title != @gathering.title { @recall = Recall() }
   @gathering = chosen
-  @opened_here.set(@gathering.title)
-  @opened_last.set(@gathering.title)
-  set_out(@kept.value.positions(@gathering))
+  saves.set_last_opened(@gathering.title)
+  set_out(saves.kept_games.positions(@gathering))
 }
 
 pub fn start_again() {
@@ -141,17 +129,15 @@ fn play(move: Move) {
   @evening.play(move) catch _ { panic("the move was checked") }
   @recall.note(@evening)
   keep_game()
-  if @evening.ending() is some(ending) { remember(Result { gathering: @gathering.title, ending }) }
+  if @evening.ending() is some(ending) {
+    saves.record_ending(Result { gathering: @gathering.title, ending })
+  }
+
   was_toasted = move is :toast(asked) and scene.announcement?.speaker == asked
   if move != :wait and not was_toasted { linger(scene) }
 }
 
-fn keep_game() {
-  (title, now) = (copy @gathering.title, copy @evening)
-  @kept.change(it => it.keep(title, now))
-}
-
-fn remember(reached: Result) { @saved.change(it => it.record(reached)) }
+fn keep_game() { saves.keep_game(@gathering.title, @evening) }
 
 action linger(scene: Evening) {
   restart if running
