@@ -1,17 +1,18 @@
-// What's said and noticed on stage while a move plays out.
+// What's said and noticed in the house, during the pause after a move or at an announcement.
 import icons { Icon }
 import ./evening { Beat }
 import ./family { Person }
 import ./game
+import ./pause
 import ./story
 
 // Screen readers get all of this from the story instead.
 pub view Balloon(person: Person) {
-  if game.replay is some(replay) {
-    if replay.beat.move.people().first() == person {
-      <p class="speech" aria-hidden="true">{story.line(replay.beat)}</p>
+  if pause.current?.beat is some(beat) {
+    if beat.move.people().first() == person {
+      <p class="speech" aria-hidden="true">{story.line(beat)}</p>
     } else {
-      <Reaction person={person} beat={replay.beat}/>
+      <Reaction person={person} beat={beat}/>
     }
   } else if game.on_stage.announcement?.speaker == person {
     <p class="speech aloud" aria-hidden="true">{story.announced(person)}</p>

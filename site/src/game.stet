@@ -2,33 +2,28 @@
 import extra/undo
 import ./advice { Hint }
 import ./calendar
-import ./evening { Beat, Evening }
+import ./evening { Evening }
 import ./family { Person }
 import ./gatherings { Gathering }
 import ./moves { Card, Move, Refusal }
+import ./pause
 import ./progress { Result }
 import ./recall { Recall }
 import ./saves
 
-const replay_time = 2400ms
-
 // A card that's waiting for its people. `refusal` says why the last one picked wouldn't do.
 pub data Draft { card: Card, people: List<Person> = [], refusal: Refusal? = none }
-
-// A move takes effect at once, but the page lingers on it for a moment before people walk on.
-pub data Replay { beat: Beat, scene: Evening }
 
 // A remembered move that Redo couldn't make, since an earlier move has been changed.
 pub data RefusedRedo { move: Move, refusal: Refusal }
 
 pub var gathering = gatherings.all[0]
 
-// This is a course ahead of the house during a replay, so views are only given `on_stage`.
+// This is a course ahead of the house during a pause, so views are only given `on_stage`.
 var evening = Evening(@gathering)
 pub var draft: Draft? = none
 pub var hint: Hint? = none
 pub var refused_redo: RefusedRedo? = none
-pub var replay: Replay? = none
 pub var thinker = @evening.party.guests[0]
 
 // What was known before the move that has just been made, so that new thoughts can stand out.
@@ -36,7 +31,7 @@ pub var known_before = @evening.party.known
 var history = undo.History<Evening>.new()
 var recall = Recall()
 
-pub live on_stage = @replay?.scene else @evening
+pub live on_stage = pause.current?.evening else @evening
 pub live has_one_move_left = @evening.courses_to_come.is_empty() and not @evening.is_over
 pub live can_undo = @history.can_undo()
 pub live can_redo = @recall.next_move(@evening) is not none
@@ -78,13 +73,13 @@ pub fn redo() {
   refusal = @evening.refusal(move.card(), move.people()) else return play(move)
   put_card_back()
   @hint = none
-  @replay = none
+  pause.end()
   @refused_redo = RefusedRedo { move, refusal }
 }
 
 pub fn ask_for_hint() {
   put_card_back()
-  @replay = none
+  pause.end()
   if @evening.is_over { return }
   @hint = advice.hint(@gathering, @evening.beats.map(beat => beat.move))
 }
@@ -92,7 +87,7 @@ pub fn ask_for_hint() {
 // Choosing the card that's already chosen puts it back.
 pub fn choose_card(card: Card) {
   if @draft?.card == card or @on_stage.refusal(card, []) is not none { return put_card_back() }
-  @replay = none
+  pause.end()
   if @evening.is_over { return }  // Pip or Vivian has spoken as the next course began.
   @draft = Draft { card }
   if card.move_with([]) is some(move) { play(move) }
@@ -124,7 +119,7 @@ pub fn is_chosen(person: Person) -> Bool { @draft is some(draft) and draft.peopl
 
 fn play(move: Move) {
   tidy_up()
-  scene = @evening.just_after(move) catch _ { panic("the move was checked") }
+  just_after = @evening.just_after(move) catch _ { panic("the move was checked") }
   @history.record(@evening)
   @evening.play(move) catch _ { panic("the move was checked") }
   @recall.note(@evening)
@@ -133,26 +128,17 @@ fn play(move: Move) {
     saves.record_ending(Result { gathering: @gathering.title, ending })
   }
 
-  was_toasted = move is :toast(asked) and scene.announcement?.speaker == asked
-  if move != :wait and not was_toasted { linger(scene) }
+  was_toasted = move is :toast(asked) and just_after.announcement?.speaker == asked
+  if move != :wait and not was_toasted { pause.begin(just_after) }
 }
 
 fn keep_game() { saves.keep_game(@gathering.title, @evening) }
-
-action linger(scene: Evening) {
-  restart if running
-
-  beat = scene.beats.last() else return
-  @replay = Replay { beat, scene }
-  await sleep(replay_time)
-  @replay = none
-}
 
 // Clears away what's left of the last move.
 fn tidy_up() {
   @draft = none
   @hint = none
   @refused_redo = none
-  @replay = none
+  pause.end()
   @known_before = @evening.party.known
 }

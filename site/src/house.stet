@@ -5,6 +5,7 @@ import ./family { Person, Room }
 import ./figures { Figure }
 import ./game
 import ./goals { Goals }
+import ./pause
 import ./rooms
 import ./staging
 import ./thoughts { Glimpse }
@@ -35,7 +36,7 @@ view Relative(person: Person) {
 
   <div
     class="relative of-{person.name} in-{@room.name}"
-    style.--offset={staging.offset(@party, person, game.replay?.beat.move else :wait)}
+    style.--offset={staging.offset(@party, person, pause.current?.beat.move else :wait)}
   >
     <button
       class="plain"
