@@ -13,6 +13,7 @@ import ./invitations { Invitation }
 import ./minds { Minds }
 import ./saves
 import ./timetable { Timetable }
+import ./turn
 
 var shows_album = false
 var shows_help = false
@@ -26,9 +27,9 @@ fn hear_key(event: KeyEvent) {
 
 // On a phone the cards lie over the foot of the house, until the page is scrolled past them.
 task uncover_guests {
-  restart on game.draft
+  restart on turn.draft
 
-  if game.draft is not none { Window.scroll_into_view("below-cards") }
+  if turn.draft is not none { Window.scroll_into_view("below-cards") }
 }
 
 // Next is below the house, and on a phone the album can be opened from anywhere on the page.

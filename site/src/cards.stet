@@ -2,30 +2,41 @@
 import icons { Icon }
 import ./game
 import ./moves { Card }
+import ./picking
 import ./prompts
 import ./story
+import ./turn
 
 pub view Prompt() {
   <p id="prompt" class="prompt" role="status">
-    if game.draft is some(draft) {
-      if draft.refusal is some(refusal) {
-        <strong class="refusal">"{prompts.excuse(refusal)} "</strong>
+    match turn.topic {
+      :draft(draft) => {
+        if draft.refusal is some(refusal) {
+          <strong class="refusal">"{prompts.excuse(refusal)} "</strong>
+        }
+        <strong>"{prompts.question(draft.card, draft.people)} "</strong>
+        {prompts.rule(draft.card)}
       }
-      <strong>"{prompts.question(draft.card, draft.people)} "</strong>
-      {prompts.rule(draft.card)}
-    } else if game.hint is some(hint) {
-      "The elephant murmurs: " <strong>"“{prompts.murmur(hint)}”"</strong>
-    } else if game.refused_redo is some(refused) {
-      "Can’t redo “{prompts.suggestion(refused.move)}” "
-      <strong class="refusal">{prompts.excuse(refused.refusal)}</strong>
-    } else if story.so_far(game.on_stage).last() is some(latest) {
-      {latest}
-      if game.has_one_move_left { <strong>" This is your last move."</strong> }
-    } else {
-      <strong>"Choose a move, then the people in the house who make it. "</strong>
-      "Each move takes one course."
+      :answer(:hint(hint)) => {
+        "The elephant murmurs: " <strong>"“{prompts.murmur(hint)}”"</strong>
+      }
+      :answer(:refused_redo(move, refusal)) => {
+        "Can’t redo “{prompts.suggestion(move)}” "
+        <strong class="refusal">{prompts.excuse(refusal)}</strong>
+      }
+      :story => <LatestNews/>
     }
   </p>
+}
+
+view LatestNews() {
+  if story.so_far(game.on_stage).last() is some(latest) {
+    {latest}
+    if game.has_one_move_left { <strong>" This is your last move."</strong> }
+  } else {
+    <strong>"Choose a move, then the people in the house who make it. "</strong>
+    "Each move takes one course."
+  }
 }
 
 pub view Hand() {
@@ -39,9 +50,9 @@ pub view Hand() {
 view CardButton(card: Card) {
   <button
     class="plain move is-{card.name}"
-    aria-pressed={game.draft?.card == card}
+    aria-pressed={turn.draft?.card == card}
     disabled={game.on_stage.refusal(card, []) is not none}
-    on.click={game.choose_card(card)}
+    on.click={picking.choose_card(card)}
   >
     <b><CardIcon card={card}/>{card.title}</b>
     <small>{prompts.summary(card)}</small>

@@ -2,6 +2,8 @@
 import widgets/shortcuts { Command }
 import ./game
 import ./moves { Card }
+import ./picking
+import ./turn
 
 pub type Request = choose(Card) | put_back | undo | redo | hint
 
@@ -18,12 +20,12 @@ pub const all: List<Command<Request>> = [
 
 pub fn run(request: Request) {
   match request {
-    :choose(card) => game.choose_card(card)
-    :put_back => game.put_card_back()
+    :choose(card) => picking.choose_card(card)
+    :put_back => turn.put_card_back()
     :undo => game.take_back()
     :redo => {
       game.redo()
-      if game.refused_redo is not none { show_answer() }
+      if turn.topic is :answer(:refused_redo(_, _)) { show_answer() }
     }
     :hint => {
       game.ask_for_hint()

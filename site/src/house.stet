@@ -6,6 +6,7 @@ import ./figures { Figure }
 import ./game
 import ./goals { Goals }
 import ./pause
+import ./picking
 import ./rooms
 import ./staging
 import ./thoughts { Glimpse }
@@ -40,10 +41,10 @@ view Relative(person: Person) {
   >
     <button
       class="plain"
-      class.eligible={game.can_choose(person)}
-      class.chosen={game.is_chosen(person)}
+      class.eligible={picking.can_choose(person)}
+      class.chosen={picking.is_chosen(person)}
       aria-label="{person.title}, {@room.place}"
-      on.click={game.choose_person(person)}
+      on.click={picking.choose_person(person)}
     >
       if @party.known.knows(person) { <Glimpse thinker={person}/> }
       <Figure
