@@ -12,8 +12,8 @@ import ./house { House }
 import ./invitations { Invitation }
 import ./minds { Minds }
 import ./saves
+import ./scrolling { Scrolling }
 import ./timetable { Timetable }
-import ./turn
 
 var shows_album = false
 var shows_help = false
@@ -23,20 +23,6 @@ var listener = shortcuts.Listener()
 fn hear_key(event: KeyEvent) {
   request = @listener.press(event, commands.all) else return
   if not event.repeat { commands.run(request) }
-}
-
-// On a phone the cards lie over the foot of the house, until the page is scrolled past them.
-task uncover_guests {
-  restart on turn.draft
-
-  if turn.draft is not none { Window.scroll_into_view("below-cards") }
-}
-
-// Next is below the house, and on a phone the album can be opened from anywhere on the page.
-task show_introduction {
-  restart on game.gathering.title
-
-  Window.scroll("html", 0, 0)
 }
 
 view Page() {
@@ -65,6 +51,7 @@ view Page() {
     if @shows_album { <Album on.close={@shows_album = false}/> }
     if @shows_help { <Help on.close={@shows_help = false}/> }
     <tooltips.Tooltips/>
+    <Scrolling/>
   </div>
 }
 
@@ -82,13 +69,13 @@ view Intro() {
 
 view Toolbar() {
   <nav aria-label="Game">
-    <button class="tool" disabled={game.on_stage.is_over} on.click={commands.run(:hint)}>
+    <button class="tool" disabled={game.on_stage.is_over} on.click={game.ask_for_hint()}>
       <Icon name={icons.lightbulb}/>"Hint"
     </button>
     <button class="tool" disabled={not game.can_undo} on.click={game.take_back()}>
       <Icon name={icons.undo_2}/>"Undo"
     </button>
-    <button class="tool" disabled={not game.can_redo} on.click={commands.run(:redo)}>
+    <button class="tool" disabled={not game.can_redo} on.click={game.redo()}>
       <Icon name={icons.redo_2}/>"Redo"
     </button>
     <button class="tool" disabled={not game.can_undo} on.click={game.start_again()}>

@@ -1,4 +1,4 @@
-// The keyboard's shortcuts. The toolbar's Hint and Redo go through here too.
+// The keyboard's shortcuts.
 import widgets/shortcuts { Command }
 import ./game
 import ./moves { Card }
@@ -23,16 +23,7 @@ pub fn run(request: Request) {
     :choose(card) => picking.choose_card(card)
     :put_back => turn.put_card_back()
     :undo => game.take_back()
-    :redo => {
-      game.redo()
-      if turn.topic is :answer(:refused_redo(_, _)) { show_answer() }
-    }
-    :hint => {
-      game.ask_for_hint()
-      show_answer()
-    }
+    :redo => game.redo()
+    :hint => game.ask_for_hint()
   }
 }
-
-// A tool can be pressed, and so can its key, when the prompt has been scrolled out of view.
-fn show_answer() { Window.scroll_into_view("prompt") }

@@ -17,6 +17,9 @@ pub type Topic = draft(Draft) | answer(Answer) | story
 pub var draft: Draft? = none
 var answer: Answer? = none
 
+// This changes even when an answer is the same as the one before.
+pub var answers_given = 0
+
 // A card only covers an answer, which is there again once the card is put back.
 pub live topic: Topic = match (@draft, @answer) {
   (some(held), _) => :draft(held)
@@ -34,6 +37,7 @@ pub fn put_card_back() { @draft = none }
 pub fn give_answer(given: Answer) {
   clear()
   @answer = given
+  @answers_given += 1
 }
 
 pub fn clear() {
