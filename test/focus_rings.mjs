@@ -104,13 +104,13 @@ await withTab(async tab => {
     await check("in the rules", "Close");
     await tab.click("dialog button", "Close");
     await tab.click("nav button", "Gatherings");
-    await tab.click(".invitation", "Dinner 1");
+    await tab.click(".tile", "Dinner 1");
     await play(tab, "wait");
     await tab.click("nav button", "Gatherings");
     await tab.click("dialog button", "Open");
     await check("in the album", "Sunday Tea", "The Centenary", "Banquet 1", "Number", "Open");
 
-    await tab.click(".invitation", "Vivian Drops In");
+    await tab.click(".tile", "Vivian Drops In");
     await play(tab, "wait");
     await play(tab, "wait");
     await tab.click("nav button", "Undo");
@@ -118,12 +118,12 @@ await withTab(async tab => {
     await check("with a crowded kitchen and a card picked up", "Undo", "Redo", "Gran, in the kitchen");
 
     await tab.click("nav button", "Gatherings");
-    await tab.click(".invitation", "The Centenary");
+    await tab.click(".tile", "The Centenary");
     for (let course = 0; course < 5; course++) await play(tab, "wait");
     await check("with six in the parlor", "Pip, in the parlor");
 
     await tab.click("nav button", "Gatherings");
-    await tab.click(".invitation", "Sunday Tea");
+    await tab.click(".tile", "Sunday Tea");
     await play(tab, "whisper", "walter", "gran");
     await play(tab, "toast", "walter");
     await check("after a toast", "Play it again", "Next: Thin Walls");

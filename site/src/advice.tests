@@ -6,7 +6,7 @@ import ./samples { every_move, first_invitations, made_up_gathering }
 
 test "following one hint after another wins every gathering" {
   set_time_limit(120s)
-  var game = Evening(gatherings.all[each(0..gatherings.all.size)])
+  var game = Evening(gatherings.the_seven[each(0..gatherings.the_seven.size)])
   while not game.is_over {
     steps = plan(game) else panic("there's no way to win")
     game.play(steps[0])
@@ -16,7 +16,7 @@ test "following one hint after another wins every gathering" {
 }
 
 test "there's no plan once Gran is bound to hear last" {
-  var game = Evening(gatherings.all[0])
+  var game = Evening(gatherings.the_seven[0])
   game.play(:whisper(:walter, :june))
   expect plan(game) is none
 }
@@ -57,7 +57,7 @@ fn ending_after(take game: Evening, steps: [Move]) -> Ending? {
 test "at every position of every gathering, the search finds a real way to win if there is one" {
   set_time_limit(120s)
   var solved = Map<Situation, Bool>()
-  expect can_win(Evening(gatherings.all[each(0..gatherings.all.size)]), edit solved)
+  expect can_win(Evening(gatherings.the_seven[each(0..gatherings.the_seven.size)]), edit solved)
 }
 
 test "the search's shortcuts are right in made-up gatherings too" (seed: u64) {
@@ -108,7 +108,7 @@ fn check_hints_in_a_game(
 
 test "a hint gives a move if there's a way to win, and otherwise the fewest moves to undo" {
   set_time_limit(120s)
-  gathering = (gatherings.all + first_invitations(3))[each(0..16)]
+  gathering = (gatherings.the_seven + first_invitations(3))[each(0..16)]
   var dice = random.new(1), solved = Map<Situation, Bool>()
   for _ in 0..30 { check_hints_in_a_game(gathering, edit dice, edit solved) }
 }

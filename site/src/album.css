@@ -1,10 +1,10 @@
-.invitations, .offers {
+.the-seven, .offers {
   display: grid;
   grid-template-columns: repeat(auto-fill, minmax(9.5rem, 1fr));
   gap: 0.6rem;
 }
 
-.invitation {
+.tile {
   --cameo: 1.35rem;
   display: grid;
   justify-content: center;
@@ -17,8 +17,8 @@
   cursor: pointer;
 }
 
-.invitation:hover, .invitation[aria-current="true"] { background: #fbe6ae }
-.invitation span { display: flex; gap: 1px }
+.tile:hover, .tile[aria-current="true"] { background: #fbe6ae }
+.tile span { display: flex; gap: 1px }
 
 .offer { display: grid; gap: 0.2rem }
 .offer p { margin: 0; font-size: 0.9rem; text-align: center }

@@ -21,8 +21,8 @@ pub view Album(on.close) {
   }
 
   <Leaflet title="Gatherings" on.close={on.close()}>
-    <div class="invitations">
-      for index, gathering in gatherings.all key index {
+    <div class="the-seven">
+      for index, gathering in gatherings.the_seven key index {
         <Tile
           label="{index + 1}. {gathering.title}"
           gathering={gathering}
@@ -61,7 +61,7 @@ pub view Album(on.close) {
 
 view Tile(label: Str, gathering: Gathering, on.pick) {
   <button
-    class="plain invitation"
+    class="plain tile"
     aria-current={gathering.title == game.gathering.title}
     on.click={on.pick()}
   >

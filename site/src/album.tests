@@ -11,8 +11,8 @@ test "the album keeps the best result and every ending, and a reload goes on fro
   tab.reload()
   expect tab.is_visible("Now: Sherry")
   tab.click("Gatherings")
-  expect tab.count(css(".invitations > :first-child .earned")) == 3
-  expect tab.count(css(".invitation .earned")) == 3
+  expect tab.count(css(".the-seven > :first-child .earned")) == 3
+  expect tab.count(css(".tile .earned")) == 3
   expect tab.is_visible("Endings found: 2 of 7")
   expect tab.texts(css("dl :not(.unseen) dt"))
     == ["The Elephant Takes Its Leave", "The Elephant Moves In"]
@@ -70,7 +70,7 @@ test "an album that's already saved still shows every gathering's peanuts and ev
   expect tab.is_visible("Now: Juice")
   tab.click("Gatherings")
   for at, peanuts in [3, 3, 1, 1, 2, 1, 3] {
-    expect tab.count(css(".invitations > :nth-child({at + 1}) .earned")) == peanuts
+    expect tab.count(css(".the-seven > :nth-child({at + 1}) .earned")) == peanuts
   }
 
   expect tab.is_visible("Endings found: 7 of 7")
@@ -87,8 +87,8 @@ test "a damaged save is an empty album" {
 // Each gathering's peanuts, read from the open album.
 fn peanuts_shown(tab: BrowserTab) -> List<Int> {
   List.filled_by(
-    gatherings.all.size,
-    at => tab.count(css(".invitations > :nth-child({at + 1}) .earned")),
+    gatherings.the_seven.size,
+    at => tab.count(css(".the-seven > :nth-child({at + 1}) .earned")),
   )
 }
 

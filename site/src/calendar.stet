@@ -7,7 +7,7 @@ import ./shelf { Shelf }
 
 pub fn find(title: Str) -> Gathering? {
   if Invitation.from_title(title) is some(invitation) { return invitation.gathering() }
-  gatherings.all.first_where(it => it.title == title)
+  gatherings.the_seven.first_where(it => it.title == title)
 }
 
 // How many of a kind have three peanuts.
@@ -53,8 +53,8 @@ pub fn half_played(kept_games: Shelf) -> List<Invitation> {
 // Where Next leads.
 pub fn after(title: Str, endings_reached: Progress) -> Gathering? {
   if Invitation.from_title(title) is some(invitation) { return invitation.next()?.gathering() }
-  at = try gatherings.all.find_where(it => it.title == title)
-  gatherings.all.get(at + 1) else offer(endings_reached, :supper).gathering()
+  at = try gatherings.the_seven.find_where(it => it.title == title)
+  gatherings.the_seven.get(at + 1) else offer(endings_reached, :supper).gathering()
 }
 
 // Someone who comes back goes on with the game that they had on screen. If that wasn't half played,
@@ -62,6 +62,6 @@ pub fn after(title: Str, endings_reached: Progress) -> Gathering? {
 pub fn opening(left_at: Str, kept_games: Shelf, endings_reached: Progress) -> Gathering {
   if find(left_at) is some(left) and kept_games.is_half_played(left) { return left }
   tally = endings_reached.tally()
-  gatherings.all.first_where(it => not tally.is_won(it.title))
+  gatherings.the_seven.first_where(it => not tally.is_won(it.title))
     else offer(endings_reached, :supper).gathering()
 }

@@ -15,7 +15,7 @@ fn evening_of(courses: [Course], moves: [Move]) -> Evening {
 }
 
 fn tea(moves: [Move]) -> Evening {
-  var evening = Evening(gatherings.all[0])
+  var evening = Evening(gatherings.the_seven[0])
   for move in moves { evening.play(move) }
   evening
 }
@@ -80,7 +80,7 @@ test "Pip holds it in until she has company" {
 }
 
 test "Vivian gets in ahead of Pip when one whisper at the Centenary sets them both off" {
-  var evening = Evening(gatherings.all[6])
+  var evening = Evening(gatherings.the_seven[6])
   for move in [Move.wait, :wait, :wait, :wait, :remark(:walter)] { evening.play(move) }
   var after_whisper = copy evening.party
   if after_whisper.known.knows(:felix) { _ = after_whisper.whisper(:felix, :june) }

@@ -21,7 +21,7 @@ pub view Finale(ending: Ending) {
       }
       if ending != :together {
         <small><b>"For three peanuts: "</b>{epilogues.cause(:together)}</small>
-      } else if game.gathering == gatherings.all.last() {
+      } else if game.gathering == gatherings.the_seven.last() {
         <small>
           "That was the last of the seven. Look under Gatherings for any endings that you missed."
         </small>

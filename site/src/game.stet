@@ -12,7 +12,7 @@ import ./recall { Recall }
 import ./saves
 import ./turn
 
-pub var gathering = gatherings.all[0]
+pub var gathering = gatherings.the_seven[0]
 
 // This is a course ahead of the house during a pause, so views are only given `on_stage`.
 var evening = Evening(@gathering)

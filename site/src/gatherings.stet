@@ -1,4 +1,5 @@
-// The puzzles. In each of them the family hears the news afresh.
+// What a gathering is, and the seven that were made by hand. In each of them the family hears the
+// news afresh. The other 2,997 are in invitations.stet.
 import ./family { Course, Person }
 import ./moves { Card }
 
@@ -19,7 +20,7 @@ pub data Gathering {
   where guests.all(guest => guests.count(other => other == guest) == 1),
     not insiders.is_empty() and insiders.all(insider => guests.has(insider))
 
-pub const all: List<Gathering> = [
+pub const the_seven: List<Gathering> = [
   Gathering {
     title: "Sunday Tea",
     intro: """
@@ -140,4 +141,4 @@ pub const all: List<Gathering> = [
 ]
 
 // Two gatherings with one title would share their peanuts.
-expect Set.of(all.map(gathering => gathering.title)).size == all.size
+expect Set.of(the_seven.map(gathering => gathering.title)).size == the_seven.size

@@ -63,7 +63,7 @@ fn expect_page_true_of_house(tab: BrowserTab, played: Evening) {
 
 test "what the page says of company and readiness is true of the house, in a pause and after it" {
   set_time_limit(120s)
-  gathering = gatherings.all[each(0..gatherings.all.size)]
+  gathering = gatherings.the_seven[each(0..gatherings.the_seven.size)]
   follows_hints = each(true, false)
   tab = open_tab("/")
   open_gathering(tab, gathering.title)

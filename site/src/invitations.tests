@@ -44,7 +44,7 @@ fn puzzle_in(gathering: Gathering) -> (List<List<Room>?>, List<Bool>, List<Int>)
 }
 
 test "no two gatherings are the same puzzle, or have the same title" {
-  everything = gatherings.all + every_invitation().map(it => it.gathering())
+  everything = gatherings.the_seven + every_invitation().map(it => it.gathering())
   expect Set.of(everything.map(puzzle_in)).size == 7 + 2997
   expect Set.of(everything.map(it => it.title)).size == 7 + 2997
 }

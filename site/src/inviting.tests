@@ -17,7 +17,7 @@ fn won(titles: [Text]) -> List<Result> {
   titles.map(gathering => Result { gathering, ending: :together })
 }
 
-fn the_seven_won() -> List<Result> { won(gatherings.all.map(it => it.title)) }
+fn the_seven_won() -> List<Result> { won(gatherings.the_seven.map(it => it.title)) }
 
 fn open_with(results: [Result]) -> BrowserTab {
   tab = open_tab("/")
@@ -55,7 +55,7 @@ test "winning Supper 1 is counted, and leads on to Supper 2" {
   expect title_on_screen(tab) == "Sunday Tea" and tab.count(css(".intro .peanuts")) == 0
   tab.click("Gatherings")
   expect_offers(tab, ["Supper 2", "Dinner 1", "Banquet 1"], [1, 0, 0])
-  expect tab.is_visible("Endings found: 1 of 7") and tab.count(css(".invitation .earned")) == 0
+  expect tab.is_visible("Endings found: 1 of 7") and tab.count(css(".tile .earned")) == 0
 }
 
 test "after the seven, the page and Next lead to the lowest Supper that isn't won" {
@@ -69,7 +69,7 @@ test "after the seven, the page and Next lead to the lowest Supper that isn't wo
   tab.click("Gatherings")
   expect_offers(tab, ["Supper 3", "Dinner 1", "Banquet 1"], [3, 0, 0])
   expect tab.count(css(".offer .earned")) == 1
-  tab.click(css(".invitation", showing: "The Centenary"))
+  tab.click(css(".tile", showing: "The Centenary"))
   follow_hints_to_the_end(tab)
   tab.click("Next: Supper 3")
   follow_hints_to_the_end(tab)

@@ -36,8 +36,8 @@ test "a finished game isn't kept, unless its last move is undone" {
   tab.reload()
   expect tab.is_visible(if is_undone { "Now: Scones" } else { "Now: Sherry" })
   tab.click("Gatherings")
-  expect tab.count(css(".invitations > :first-child .earned")) == 3
-  tab.click(css(".invitations > :first-child"))
+  expect tab.count(css(".the-seven > :first-child .earned")) == 3
+  tab.click(css(".the-seven > :first-child"))
   expect tab.is_visible(if is_undone { "Now: Scones" } else { "Now: Coats off" })
 }
 
@@ -104,7 +104,7 @@ test "a kept game that's damaged or isn't allowed begins again, and nothing else
   open_gathering(tab, "The Centenary")
   expect_position(tab, "Gherkins", 1)
   tab.click("Gatherings")
-  expect tab.count(css(".invitations > :first-child .earned")) == 3
+  expect tab.count(css(".the-seven > :first-child .earned")) == 3
 }
 
 fn damage_games(tab: BrowserTab, sound: Str, damaged: Str) {
@@ -192,8 +192,8 @@ test "a tab that makes no move in a gathering leaves another tab's game of it al
 
 test "a game comes back exactly as it was left, down to every thought and every step of Undo" {
   set_time_limit(120s)
-  index = each(0..gatherings.all.size)
-  gathering = gatherings.all[index]
+  index = each(0..gatherings.the_seven.size)
+  gathering = gatherings.the_seven[index]
   winning = advice.plan(Evening(gathering)) else panic("there's no way to win")
   tab = open_tab("/")
   open_gathering(tab, gathering.title)
@@ -203,7 +203,7 @@ test "a game comes back exactly as it was left, down to every thought and every 
     pictures.push(whole_picture(tab, gathering.guests))
   }
 
-  open_gathering(tab, gatherings.all[(index + 1) % gatherings.all.size].title)
+  open_gathering(tab, gatherings.the_seven[(index + 1) % gatherings.the_seven.size].title)
   play(tab, [:wait])
   open_gathering(tab, gathering.title)
   for moves_made, picture in reverse pictures {
@@ -221,7 +221,7 @@ test "a game comes back exactly as it was left, down to every thought and every 
 test "any run of moves, Undo, Restart, the album and reloads leaves each game where it should be" {
   set_time_limit(120s)
   var dice = random.new(each(u64(1), 2, 3, 4)), on_screen = 0
-  var games = gatherings.all.map(gathering => List.filled(1, Evening(gathering)))
+  var games = gatherings.the_seven.map(gathering => List.filled(1, Evening(gathering)))
   var peanuts = List.filled(games.size, 0)
   tab = open_tab("/")
   for _ in 0..60 {
@@ -239,7 +239,7 @@ test "any run of moves, Undo, Restart, the album and reloads leaves each game wh
       2 | 3 => {
         if now.is_over { games[on_screen].truncate(1) }
         on_screen = dice.below(3)
-        open_gathering(tab, gatherings.all[on_screen].title)
+        open_gathering(tab, gatherings.the_seven[on_screen].title)
       }
       4 | 5 => {
         if now.is_over { games[on_screen].truncate(1) }

@@ -100,7 +100,7 @@ fn expect_bubbles_of(tab: BrowserTab, game: Evening) {
 
 test "the bubbles show just what's known, all through a game and all the way back by Undo" {
   set_time_limit(120s)
-  gathering = gatherings.all[each(0..gatherings.all.size)]
+  gathering = gatherings.the_seven[each(0..gatherings.the_seven.size)]
   tab = open_tab("/")
   open_gathering(tab, gathering.title)
   var game = Evening(gathering), earlier = List<Evening>()
@@ -150,7 +150,7 @@ fn most_tactless_game(gathering: Gathering) -> Evening {
 
 test "a warning that someone will be slighted comes true, and nobody is slighted without one" {
   set_time_limit(120s)
-  gathering = gatherings.all[each(0..gatherings.all.size)]
+  gathering = gatherings.the_seven[each(0..gatherings.the_seven.size)]
   tab = open_tab("/")
   open_gathering(tab, gathering.title)
   game = most_tactless_game(gathering)

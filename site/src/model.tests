@@ -228,7 +228,7 @@ fn play_beside_model(gathering: Gathering, edit dice: random.Rng) -> Model {
 
 test "each of the seven gatherings goes as the model says" (seed: u64) {
   var dice = random.new(seed)
-  for gathering in gatherings.all { _ = play_beside_model(gathering, edit dice) }
+  for gathering in gatherings.the_seven { _ = play_beside_model(gathering, edit dice) }
 }
 
 test "invitations go as the model says" {

@@ -22,7 +22,7 @@ pub fn undo(tab: BrowserTab, count: Int) {
 
 pub fn open_gathering(tab: BrowserTab, title: Str) {
   tab.click("Gatherings")
-  tab.click(css(".invitation", showing: title))
+  tab.click(css(".tile", showing: title))
 }
 
 pub fn type_invitation(tab: BrowserTab, kind: Str, number: Str) {

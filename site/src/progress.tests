@@ -23,7 +23,7 @@ const oddities: List<Text> = [
 fn written(entry: Entry) -> Text {
   match entry {
     :sound(place, ending) =>
-      json.fill(`{"gathering": ?, "ending": ?}`, gatherings.all[place].title, ending.name)
+      json.fill(`{"gathering": ?, "ending": ?}`, gatherings.the_seven[place].title, ending.name)
     :cut_short(place, ending, size) => {
       whole = written(:sound(place, ending))
       whole.first_bytes(Int(size) % whole.size)
@@ -40,7 +40,7 @@ test "a save gives just its sound entries, whatever is around them" (
   var sound = List<Result>()
   for entry in entries {
     :sound(place, ending) = entry else continue
-    sound.push(Result { gathering: gatherings.all[place].title, ending })
+    sound.push(Result { gathering: gatherings.the_seven[place].title, ending })
   }
 
   text = `{"results":[` + entries.map(written).join(",") + (if is_closed { "]}" } else { "" })

@@ -4,7 +4,7 @@ import ./gatherings
 import ./samples { made_up_gathering }
 
 fn sunday_tea(made: [Move]) -> Evening {
-  var evening = Evening(gatherings.all[0])
+  var evening = Evening(gatherings.the_seven[0])
   for move in made { evening.play(move) }
   evening
 }

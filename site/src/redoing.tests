@@ -47,7 +47,7 @@ test "one move can be changed and the rest redone, and the new ending counts" {
   expect ending_in(tab) == "The Elephant Takes Its Leave"
   tab.reload()
   tab.click("Gatherings")
-  expect tab.count(css(".invitations > :nth-child(2) .earned")) == 3
+  expect tab.count(css(".the-seven > :nth-child(2) .earned")) == 3
   expect tab.is_visible("Endings found: 2 of 7")
 }
 
@@ -212,7 +212,7 @@ test "each tab remembers its own moves, and takes in a game that it brings back 
 
 test "undoing any number of moves and redoing as many leads back to the game, and every thought" {
   set_time_limit(120s)
-  gathering = gatherings.all[each(0..gatherings.all.size)]
+  gathering = gatherings.the_seven[each(0..gatherings.the_seven.size)]
   winning = advice.plan(Evening(gathering)) else panic("there's no way to win")
   tab = open_tab("/")
   tab.set_reduced_motion(true)  // Otherwise each step waits for the family to finish walking.
@@ -236,8 +236,8 @@ test "undoing any number of moves and redoing as many leads back to the game, an
 // The model remembers a move under its course's name, and plays each game over from the start.
 test "any run of moves, Undo, Redo, Restart and the album leaves the game where it should be" {
   set_time_limit(120s)
-  index = each(0..gatherings.all.size)
-  gathering = gatherings.all[index]
+  index = each(0..gatherings.the_seven.size)
+  gathering = gatherings.the_seven[index]
   var dice = random.new(u64(index)), made = List<Move>(), remembered = Map<Text, Move>()
   var game = Evening(gathering)
   tab = open_tab("/")
@@ -246,7 +246,7 @@ test "any run of moves, Undo, Redo, Restart and the album leaves the game where 
     course = copy game.party.course.title
     match dice.below(16) {
       0 => {
-        open_gathering(tab, gatherings.all[(index + 1) % gatherings.all.size].title)
+        open_gathering(tab, gatherings.the_seven[(index + 1) % gatherings.the_seven.size].title)
         open_gathering(tab, gathering.title)
         if game.is_over { made.clear() }
         remembered.retain((name, _) => gathering.courses[..made.size].any(it => it.title == name))

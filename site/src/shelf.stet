@@ -19,13 +19,10 @@ pub fn Shelf.from_save(text: Str) -> Shelf? {
   Shelf { games: try salvage.entries<Shelf, KeptGame>(text, whole => whole.games) }
 }
 
-fn Shelf.moves_in(self, gathering: Str) -> List<Move> {
-  @games.first_where(kept => kept.gathering == gathering)?.moves else []
-}
-
 // A game that's finished, or not yet begun, leaves nothing on the shelf.
 pub fn Shelf.keep(edit self, gathering: Str, evening: Evening) {
-  claim @moves_in(gathering) == if evening.is_over { [] } else { evening.beats.map(it => it.move) }
+  claim @first_moves_under(gathering)
+    == if evening.is_over { [] } else { evening.beats.map(it => it.move) }
   claim @games.count(kept => kept.gathering == gathering) <= 1
 
   // No other gathering's game is lost or changed.
@@ -35,6 +32,10 @@ pub fn Shelf.keep(edit self, gathering: Str, evening: Evening) {
   @games.retain(kept => kept.gathering != gathering)
   if evening.is_over or evening.beats.is_empty() { return }
   @games.push(KeptGame { gathering, moves: evening.beats.map(it => it.move) })
+}
+
+spec fn Shelf.first_moves_under(self, title: Str) -> List<Move> {
+  @games.first_where(kept => kept.gathering == title)?.moves else []
 }
 
 // The position on arrival, and after each kept move. Damage to a title can leave two games under

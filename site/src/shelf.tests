@@ -8,6 +8,11 @@ fn after_a_reload(shelf: Shelf) -> Shelf {
   Shelf.from_save(json.encode(shelf)) else panic("a sound save couldn't be read")
 }
 
+// What the save has under a title, whether or not it can be played.
+fn moves_written(shelf: Shelf, title: Str) -> List<Move> {
+  shelf.games.first_where(kept => kept.gathering == title)?.moves else []
+}
+
 fn expect_same(found: [Evening], wanted: [Evening]) {
   expect found.size == wanted.size
   for at, position in found {
@@ -35,7 +40,7 @@ test "every position of a game comes back, until the game is finished" (seed: u6
 }
 
 test "a game with a move that isn't allowed, or one that ends the evening, begins again" {
-  tea = gatherings.all[0]
+  tea = gatherings.the_seven[0]
   moves: List<Move> = each(
     [:whisper(:june, :gran)],
     [:whisper(:walter, :gran), :remark(:walter)],
@@ -56,9 +61,9 @@ test "damage to any one letter of a kept game costs no other game" {
     for letter in ["", "x", `"`, `{`, "}", "]"] {
       text = before + middle[..at] + letter + middle[at + 1..] + after
       shelf = Shelf.from_save(text) else Shelf {}
-      expect shelf.moves_in(first.gathering) == first.moves
-      expect shelf.moves_in(last.gathering) == last.moves
-      expect [damaged.moves, []].has(shelf.moves_in(damaged.gathering))
+      expect moves_written(shelf, first.gathering) == first.moves
+      expect moves_written(shelf, last.gathering) == last.moves
+      expect [damaged.moves, []].has(moves_written(shelf, damaged.gathering))
     }
   }
 }

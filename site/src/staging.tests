@@ -2,7 +2,7 @@ import ./gatherings
 import ./samples { first_invitations }
 
 test "nobody ever stands on anyone else, or outside their room" {
-  for gathering in gatherings.all + first_invitations(100) {
+  for gathering in gatherings.the_seven + first_invitations(100) {
     for course in gathering.courses {
       party = Party { ..Evening(gathering).party, course }
       for guest in party.guests {

@@ -34,7 +34,7 @@ test "every guest's whole face is in their room, in every course and on any size
   tab = open_tab("/")
   tab.resize(width, height)
   tab.set_reduced_motion(true)  // Otherwise each step waits for the family to finish walking.
-  for gathering in gatherings.all {
+  for gathering in gatherings.the_seven {
     open_gathering(tab, gathering.title)
     expect_faces_in_their_rooms(tab, gathering)
   }
