@@ -168,9 +168,7 @@ pub fn Evening.play(edit self, move: Move) {
       or @party.known.agrees_with(old @party.known, p)
   }
 
-  if @refusal(move.card(), move.people()) is some(refusal) { fail refusal }
-  @make(move)
-  @let_someone_speak(move.asked())
+  @play_within_course(move)
   if not @is_over { @serve_next_course() }
 }
 
@@ -192,12 +190,17 @@ pub fn Evening.just_after(self, move: Move) -> Evening {
     }
   }
 
-  if @refusal(move.card(), move.people()) is some(refusal) { fail refusal }
   var paused = copy self
-  paused.make(move)
-  paused.let_someone_speak(move.asked())
-  if @courses_to_come.is_empty() { paused.is_over = true }
+  paused.play_within_course(move)
   paused
+}
+
+// The move, and the chance to speak that follows it. After the last course, everyone goes home.
+fn Evening.play_within_course(edit self, move: Move) {
+  if @refusal(move.card(), move.people()) is some(refusal) { fail refusal }
+  @make(move)
+  @let_someone_speak(move.asked())
+  if @courses_to_come.is_empty() { @is_over = true }
 }
 
 fn Evening.make(edit self, move: Move) {
@@ -248,15 +251,10 @@ fn act_out(edit party: Party, move: Move) -> Beat {
 
 fn Evening.serve_next_course(edit self) {
   require not @is_over
-  proved require @course_index < @beats.size
+  proved require @course_index < @beats.size and not @courses_to_come.is_empty()
   claim @has_same_past(old self) and @has_moved_on_from(old @courses_to_come)
   claim every p: Person {
     @heard_announcement(p) or @party.known.agrees_with(old @party.known, p)
-  }
-
-  if @courses_to_come.is_empty() {
-    @is_over = true
-    return
   }
 
   @party.course = @courses_to_come.remove(0)

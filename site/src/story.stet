@@ -7,7 +7,10 @@ import ./wording { names, they }
 pub fn so_far(evening: Evening) -> List<Text> {
   var paragraphs = evening.beats.map(beat => narrate(beat))
   made = evening.announcement else return paragraphs
-  if evening.course_index == paragraphs.size {
+
+  // If the current course has had no move, then Pip or Vivian burst out as it began.
+  came_as_course_began = evening.course_index == evening.beats.size
+  if came_as_course_began {
     return paragraphs + ["{made.speaker.title} can hold it in no longer."]
   }
 
