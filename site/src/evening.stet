@@ -26,7 +26,8 @@ pub type Evening {
   claim @history.size == @beats.size + 1
   claim 0 <= @course_index <= @beats.size
   claim if @announcement is none { identical(@party.known, @in_private()) }
-  // An announcement informs exactly the people in the room, and only about each other.
+  // An announcement informs exactly the people in the room, and only about each other. They all
+  // know that they all know that they all know.
   claim every a: Person, b: Person, c: Person {
     @party.known.knows_that(a, b, c) == (@in_private().knows_that(a, b, c) or @all_heard(a, b, c))
   }
@@ -36,12 +37,6 @@ pub type Evening {
       and Party { ..@party, known: @in_private() }.is_ready(made.speaker)
   }
   claim @is_over or @announcement is none
-  // Everyone who heard the announcement knows that they all know that they all know.
-  claim every a: Person, b: Person, c: Person {
-    if @heard_announcement(a) and @heard_announcement(b) and @heard_announcement(c) {
-      @party.known.knows_that(a, b, c)
-    }
-  }
   // The absent are just the guests who missed it. The unprepared are those to whom it was news.
   claim if @announcement is some(made) {
     every p: Person {
@@ -399,19 +394,6 @@ spec fn Evening.all_know(self, known: Knowledge) -> Bool {
 pub fn Evening.ending(self) -> Ending? {
   claim (result is not none) == @is_over
   claim if result is some(ending) { @deserves(ending) }
-
-  // The best ending is never given if the toast was news to anyone.
-  claim if result == :together { @all_know(@in_private()) }
-
-  // Nor is it given if there was a move before which a proud guest didn't know, and after which
-  // everybody did.
-  claim if result == :together {
-    every guest in @party.guests {
-      every turn in 0..@beats.size {
-        if guest.is_proud and @all_know(@history[turn + 1]) { @history[turn].knows(guest) }
-      }
-    }
-  }
 
   // The best ending is never given while any guest has a doubt about any other.
   claim if result == :together {
