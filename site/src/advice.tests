@@ -2,7 +2,7 @@ import random
 import ./endings { Ending }
 import ./family { Course, Person }
 import ./gatherings { Gathering }
-import ./samples { every_move, first_invitations, made_up_gathering }
+import ./samples { every_move, first_invitations, made_up_gathering, random_move, sunday_tea }
 
 test "following one hint after another wins every gathering" {
   set_time_limit(120s)
@@ -16,9 +16,7 @@ test "following one hint after another wins every gathering" {
 }
 
 test "there's no plan once Gran is bound to hear last" {
-  var game = Evening(gatherings.the_seven[0])
-  game.play(:whisper(:walter, :june))
-  expect plan(game) is none
+  expect plan(sunday_tea([:whisper(:walter, :june)])) is none
 }
 
 // The search takes it that the order in which people heard makes no difference, but this doesn't.
@@ -100,9 +98,8 @@ fn check_hints_in_a_game(
       :undo(count) => expect count == moves_since_winnable and count > 0
     }
 
-    options = legal_moves(game)
     advised = if dice.below(2) == 0 { plan(game)?.first() } else { none }
-    game.play(advised else options[dice.below(options.size)])
+    game.play(advised else random_move(game, edit dice))
   }
 }
 

@@ -1,6 +1,5 @@
 import random
-import ./advice
-import ./samples { made_up_gathering }
+import ./samples { made_up_gathering, random_game }
 
 // These only add color.
 const flourishes: List<Text> = [
@@ -59,12 +58,7 @@ test "every sentence of an ending is true of the game that led to it" {
   set_time_limit(120s)
   var dice = random.new(1), reached = Set<Ending?>()
   for _ in 0..2000 {
-    var game = Evening(made_up_gathering(edit dice))
-    while not game.is_over {
-      options = advice.legal_moves(game)
-      game.play(options[dice.below(options.size)])
-    }
-
+    game = random_game(made_up_gathering(edit dice), edit dice)
     _ = reached.add(game.ending())
     sentences = epilogue(game).replace("\n", " ").replace(". ", ".\n").lines()
     expect sentences.filter(sentence => not is_borne_out(sentence, game)) == []

@@ -1,27 +1,22 @@
+import ./samples { game_after, sunday_tea }
+
 // The whole family comes, and only Walter knows.
 fn evening_of(courses: [Course], moves: [Move]) -> Evening {
   hand: List<Card> = [:whisper, :whisper, :whisper, :glance, :glance, :remark]
-  var evening = Evening(Gathering {
+  gathering = Gathering {
     title: "",
     intro: "",
     guests: Person.all,
     insiders: [:walter],
     hand,
     courses,
-  })
+  }
 
-  for move in moves { evening.play(move) }
-  evening
-}
-
-fn tea(moves: [Move]) -> Evening {
-  var evening = Evening(gatherings.the_seven[0])
-  for move in moves { evening.play(move) }
-  evening
+  game_after(gathering, moves)
 }
 
 test "a toast to a family that's prepared and all there sends the elephant away" {
-  var evening = tea([])
+  var evening = sunday_tea([])
   expect evening.elephant_tons() == 2
   evening.play(:whisper(:walter, :gran))
   expect evening.elephant_tons() == 3 and evening.hand == [:whisper]
@@ -32,9 +27,9 @@ test "a toast to a family that's prepared and all there sends the elephant away"
 }
 
 test "Gran resents hearing last, by a whisper or by the toast" {
-  expect tea([:whisper(:walter, :june), :whisper(:walter, :gran), :toast(:walter)]).ending()
+  expect sunday_tea([:whisper(:walter, :june), :whisper(:walter, :gran), :toast(:walter)]).ending()
     == :cold_shoulder
-  expect tea([:whisper(:walter, :june), :wait, :toast(:walter)]).ending() == :cold_shoulder
+  expect sunday_tea([:whisper(:walter, :june), :wait, :toast(:walter)]).ending() == :cold_shoulder
 }
 
 test "a tie for last place counts as last" {
@@ -43,20 +38,20 @@ test "a tie for last place counts as last" {
 }
 
 test "June is only shocked to hear it first in the toast" {
-  expect tea([:whisper(:walter, :gran), :wait, :toast(:walter)]).ending() == :bombshell
+  expect sunday_tea([:whisper(:walter, :gran), :wait, :toast(:walter)]).ending() == :bombshell
 }
 
 test "someone who misses the toast goes on keeping the secret" {
-  evening = tea([:whisper(:walter, :gran), :toast(:walter)])
+  evening = sunday_tea([:whisper(:walter, :gran), :toast(:walter)])
   expect evening.announcement
     == Announcement { speaker: :walter, absent: [:felix], unprepared: [:june] }
   expect evening.ending() == :left_out and evening.elephant_tons() == 1
 }
 
 test "a toast by someone who isn't ready only uses up the time" {
-  expect tea([:toast(:walter)]).party == tea([:wait]).party
-  expect tea([:wait, :wait, :wait]).ending() is none
-  expect tea([:wait, :wait, :wait, :toast(:walter)]).ending() == :unspoken
+  expect sunday_tea([:toast(:walter)]).party == sunday_tea([:wait]).party
+  expect sunday_tea([:wait, :wait, :wait]).ending() is none
+  expect sunday_tea([:wait, :wait, :wait, :toast(:walter)]).ending() == :unspoken
 }
 
 test "Vivian speaks unasked, to the room that she's in before anyone moves" {
@@ -80,8 +75,7 @@ test "Pip holds it in until she has company" {
 }
 
 test "Vivian gets in ahead of Pip when one whisper at the Centenary sets them both off" {
-  var evening = Evening(gatherings.the_seven[6])
-  for move in [Move.wait, :wait, :wait, :wait, :remark(:walter)] { evening.play(move) }
+  var evening = game_after(gatherings.the_seven[6], [:wait, :wait, :wait, :wait, :remark(:walter)])
   var after_whisper = copy evening.party
   if after_whisper.known.knows(:felix) { _ = after_whisper.whisper(:felix, :june) }
   expect after_whisper.is_ready(:pip) and after_whisper.is_ready(:vivian)
@@ -90,13 +84,13 @@ test "Vivian gets in ahead of Pip when one whisper at the Centenary sets them bo
 }
 
 test "a move that can't be made is refused" {
-  expect tea([:whisper(:june, :gran)]) fails Refusal.in_the_dark(:june)
-  expect tea([:whisper(:walter, :felix)]) fails Refusal.out_of_reach(:felix)
-  expect tea([:whisper(:walter, :walter)]) fails Refusal.out_of_reach(:walter)
-  expect tea([:whisper(:walter, :pip)]) fails Refusal.not_invited(:pip)
-  expect tea([:toast(:felix)]) fails Refusal.alone(:felix)
-  expect tea([:remark(:walter)]) fails Refusal.none_left
-  expect tea([:wait, :wait, :wait, :wait, :wait]) fails Refusal.too_late
+  expect sunday_tea([:whisper(:june, :gran)]) fails Refusal.in_the_dark(:june)
+  expect sunday_tea([:whisper(:walter, :felix)]) fails Refusal.out_of_reach(:felix)
+  expect sunday_tea([:whisper(:walter, :walter)]) fails Refusal.out_of_reach(:walter)
+  expect sunday_tea([:whisper(:walter, :pip)]) fails Refusal.not_invited(:pip)
+  expect sunday_tea([:toast(:felix)]) fails Refusal.alone(:felix)
+  expect sunday_tea([:remark(:walter)]) fails Refusal.none_left
+  expect sunday_tea([:wait, :wait, :wait, :wait, :wait]) fails Refusal.too_late
 }
 
 test "a glance goes through one doorway, but not two" {

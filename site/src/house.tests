@@ -6,6 +6,7 @@ import ./family { Course }
 import ./gatherings
 import ./party { Party }
 import ./playing { open_gathering, pick_card, play }
+import ./samples { random_move }
 import ./temperaments
 
 with test_tabs
@@ -69,9 +70,8 @@ test "what the page says of company and readiness is true of the house, in a pau
   open_gathering(tab, gathering.title)
   var played = Evening(gathering), dice = random.new(1)
   while not played.is_over {
-    options = advice.legal_moves(played)
     advised = if follows_hints { advice.plan(played)?.first() } else { none }
-    move = advised else options[dice.below(options.size)]
+    move = advised else random_move(played, edit dice)
     played.play(move)
     play(tab, [move])
     expect_page_true_of_house(tab, played)

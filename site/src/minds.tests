@@ -5,6 +5,7 @@ import ./evening { Evening }
 import ./family { Person }
 import ./gatherings { Gathering }
 import ./playing { open_gathering, pick, play }
+import ./samples { random_game }
 
 with test_tabs
 
@@ -135,16 +136,7 @@ fn read_panels(tab: BrowserTab, guests: [Person], edit readings: Map<Person, Rea
 // Of many random games, the one that slights the most people.
 fn most_tactless_game(gathering: Gathering) -> Evening {
   var dice = random.new(1), games = List<Evening>()
-  for _ in 0..300 {
-    var game = Evening(gathering)
-    while not game.is_over {
-      options = advice.legal_moves(game)
-      game.play(options[dice.below(options.size)])
-    }
-
-    games.push(game)
-  }
-
+  for _ in 0..300 { games.push(random_game(gathering, edit dice)) }
   games.max_by(game => game.slighted().size) else panic("no game was played")
 }
 

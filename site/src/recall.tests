@@ -1,13 +1,5 @@
 import random
-import ./advice
-import ./gatherings
-import ./samples { made_up_gathering }
-
-fn sunday_tea(made: [Move]) -> Evening {
-  var evening = Evening(gatherings.the_seven[0])
-  for move in made { evening.play(move) }
-  evening
-}
+import ./samples { made_up_gathering, random_move, sunday_tea }
 
 test "a different move replaces its own course's, and the later courses keep theirs" {
   var recall = Recall()
@@ -36,8 +28,7 @@ test "redoing from any position leads back to the game, whatever was played befo
     var game = Evening(gathering), earlier = List<Evening>()
     while not game.is_over {
       earlier.push(game)
-      options = advice.legal_moves(game)
-      game.play(options[dice.below(options.size)])
+      game.play(random_move(game, edit dice))
       recall.note(game)
     }
 

@@ -9,6 +9,7 @@ import ./playing {
   diary_in, ending_in, expect_position, open_gathering, pick, pick_card, play, prompt_in, undo,
   whole_picture,
 }
+import ./samples { game_after, random_move }
 import ./story
 
 with test_tabs
@@ -260,8 +261,7 @@ test "any run of moves, Undo, Redo, Restart and the album leaves the game where 
         _ = made.pop()
       }
       7..=11 if not game.is_over => {
-        options = advice.legal_moves(game)
-        move = options[dice.below(options.size)]
+        move = random_move(game, edit dice)
         play(tab, [move])
         made.push(move)
         remembered[course] = move
@@ -276,8 +276,7 @@ test "any run of moves, Undo, Redo, Restart and the album leaves the game where 
       }
     }
 
-    game = Evening(gathering)
-    for move in made { game.play(move) }
+    game = game_after(gathering, made)
     expect tab.is_enabled("Redo") == (not game.is_over and remembered.has(game.party.course.title))
     wait(3s)
     expect tab.is_visible("Now: {game.party.course.title}")

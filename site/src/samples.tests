@@ -1,5 +1,7 @@
-// Inputs that the tests of the rules and of the hints share.
+// Inputs that the tests share: moves, gatherings, games and damaged saves.
 import random
+import ./advice
+import ./evening { Evening }
 import ./family { Course, Person }
 import ./gatherings { Gathering }
 import ./invitations { Kind }
@@ -54,6 +56,27 @@ pub fn made_up_gathering(edit dice: random.Rng, most_courses: Int = 12) -> Gathe
   }
 
   Gathering { title: "", intro: "", guests, insiders, hand, courses }
+}
+
+pub fn game_after(gathering: Gathering, made: [Move]) -> Evening {
+  var game = Evening(gathering)
+  for move in made { game.play(move) }
+  game
+}
+
+pub fn sunday_tea(made: [Move]) -> Evening { game_after(gatherings.the_seven[0], made) }
+
+// Any move that's allowed, in a game that isn't over.
+pub fn random_move(game: Evening, edit dice: random.Rng) -> Move {
+  options = advice.legal_moves(game)
+  options[dice.below(options.size)]
+}
+
+// A game that's been played at random to its end.
+pub fn random_game(gathering: Gathering, edit dice: random.Rng) -> Evening {
+  var game = Evening(gathering)
+  while not game.is_over { game.play(random_move(game, edit dice)) }
+  game
 }
 
 // `intact` has the places of the entries that the damage didn't touch.

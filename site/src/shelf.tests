@@ -1,8 +1,7 @@
 import random
-import ./advice
 import ./calendar
 import ./gatherings
-import ./samples { damaged_saves, made_up_gathering }
+import ./samples { damaged_saves, made_up_gathering, random_move }
 
 fn after_a_reload(shelf: Shelf) -> Shelf {
   Shelf.from_save(json.encode(shelf)) else panic("a sound save couldn't be read")
@@ -31,8 +30,7 @@ test "every position of a game comes back, until the game is finished" (seed: u6
     reached.push(game)
     shelf.keep(gathering.title, game)
     expect_same(after_a_reload(shelf).positions(gathering), reached)
-    options = advice.legal_moves(game)
-    game.play(options[dice.below(options.size)])
+    game.play(random_move(game, edit dice))
   }
 
   shelf.keep(gathering.title, game)

@@ -1,9 +1,8 @@
 import random
-import ./advice
 import ./epilogues
 import ./family { Course }
 import ./gatherings { Gathering }
-import ./samples { made_up_gathering }
+import ./samples { made_up_gathering, random_game }
 
 // The diary puts each paragraph under the course that has the same place in the timetable.
 
@@ -40,12 +39,7 @@ test "each course's entry tells the move and the announcement that were made in 
   var dice = random.new(1), late_speakers = Set<Person>()
   for _ in 0..2000 {
     gathering = made_up_gathering(edit dice)
-    var game = Evening(gathering)
-    while not game.is_over {
-      options = advice.legal_moves(game)
-      game.play(options[dice.below(options.size)])
-    }
-
+    game = random_game(gathering, edit dice)
     last_course = gathering.courses.size - game.courses_to_come.size - 1
     entries = so_far(game)
     expect entries.size == last_course + 1
