@@ -52,16 +52,13 @@ test "whatever is saved is read back in full" (album: Progress) {
   expect (Progress.from_save(json.encode(album)) else Progress {}) == album
 }
 
-test "damage to any one letter outside an entry costs nothing" {
-  entry = written(:sound(1, :bombshell))
-  text = `{"results":[` + entry + "]}"
-  start = text.size - entry.size - 2
-  for at in 0..text.size {
-    if start <= at < start + entry.size { continue }
-    for letter in ["", "x", `"`, `{`, "}"] {
-      expect Progress.from_save(text[..at] + letter + text[at + 1..])?.results
-        == [Result { gathering: "Thin Walls", ending: :bombshell }]
-    }
+test "damage to any one letter outside an entry costs nothing, and adds nothing" {
+  saves = damaged_saves("results", [written(:sound(1, :bombshell))])
+    .filter(save => save.is_one_letter and save.intact == [0])
+  expect not saves.is_empty()
+  for save in saves {
+    expect Progress.from_save(save.text)?.results
+      == [Result { gathering: "Thin Walls", ending: :bombshell }]
   }
 }
 

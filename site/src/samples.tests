@@ -79,8 +79,13 @@ pub fn random_game(gathering: Gathering, edit dice: random.Rng) -> Evening {
   game
 }
 
-// `intact` has the places of the entries that the damage didn't touch.
-pub data DamagedSave { text: Text, intact: List<Int> }
+pub data DamagedSave {
+  text: Text,
+  // The places of the entries that the damage didn't touch.
+  intact: List<Int>,
+  // Whether all that happened is that one letter was dropped or changed.
+  is_one_letter: Bool,
+}
 
 // Some of these leave the save as good JSON that means something else.
 const scraps: List<Text> = ["", "x", "1", `"`, `{`, "}", "]", ",", `],"x":[`, `"x":`, "null"]
@@ -97,7 +102,8 @@ pub fn damaged_saves(name: Str, entries: [Text]) -> List<DamagedSave> {
         .filled_by(entries.size, at => at)
         .filter(at => to <= starts[at] or starts[at] + entries[at].size <= from)
       for scrap in scraps {
-        saves.push(DamagedSave { text: sound[..from] + scrap + sound[to..], intact })
+        is_one_letter = to - from == 1 and scrap.size <= 1
+        saves.push(DamagedSave { text: sound[..from] + scrap + sound[to..], intact, is_one_letter })
       }
     }
   }

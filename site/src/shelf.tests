@@ -49,20 +49,18 @@ test "a game with a move that isn't allowed, or one that ends the evening, begin
   expect_same(shelf.positions(tea), [Evening(tea)])
 }
 
-test "damage to any one letter of a kept game costs no other game" {
+test "damage to any one letter of a kept game costs no other game, and never changes its moves" {
   first = KeptGame { gathering: "Sunday Tea", moves: [:whisper(:walter, :gran), :wait] }
   damaged = KeptGame { gathering: "Thin Walls", moves: [:remark(:walter), :wait] }
   last = KeptGame { gathering: "The Centenary", moves: [:wait, :glance(:walter, :june)] }
-  (before, middle) = (`{"games":[` + json.encode(first) + ",", json.encode(damaged))
-  after = "," + json.encode(last) + "]}"
-  for at in 0..middle.size {
-    for letter in ["", "x", `"`, `{`, "}", "]"] {
-      text = before + middle[..at] + letter + middle[at + 1..] + after
-      shelf = Shelf.from_save(text) else Shelf {}
-      expect moves_written(shelf, first.gathering) == first.moves
-      expect moves_written(shelf, last.gathering) == last.moves
-      expect [damaged.moves, []].has(moves_written(shelf, damaged.gathering))
-    }
+  saves = damaged_saves("games", [json.encode(first), json.encode(damaged), json.encode(last)])
+    .filter(save => save.is_one_letter and save.intact == [0, 2])
+  expect not saves.is_empty()
+  for save in saves {
+    shelf = Shelf.from_save(save.text) else Shelf {}
+    expect moves_written(shelf, first.gathering) == first.moves
+    expect moves_written(shelf, last.gathering) == last.moves
+    expect [damaged.moves, []].has(moves_written(shelf, damaged.gathering))
   }
 }
 
