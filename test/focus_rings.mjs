@@ -2,6 +2,7 @@
 // The keyboard's focus ring has a contrast of 3 to 1 against what's behind it, all the way round.
 // Each control is photographed with the focus and without it, so this knows nothing of the styles.
 import { withTab } from "./support/chromium.mjs";
+import { report } from "./support/report.mjs";
 
 const leastContrast = 3;
 
@@ -66,9 +67,8 @@ async function checkFocused(tab, place) {
   await tab.run(() => lastFocused.focus());
 
   const contrast = await tab.run(weakestContrast, withRing, without, reach);
-  const isClear = contrast >= leastContrast;
-  console.log(`${isClear ? "ok" : "FAILED"}: ${contrast.toFixed(1)} to 1 on "${name}", ${place}`);
-  if (!isClear) process.exitCode = 1;
+  const faults = contrast >= leastContrast ? [] : ["the ring is too faint"];
+  report(`${contrast.toFixed(1)} to 1 on "${name}", ${place}`, faults);
   return name;
 }
 
@@ -86,7 +86,7 @@ async function checkEveryStop(tab, place, expected) {
   }
 
   const missed = expected.filter(wanted => !names.some(name => name.includes(wanted)));
-  if (missed.length > 0) throw new Error(`Tab never reached ${missed.join(" or ")}, ${place}`);
+  report(`the stops of Tab, ${place}`, missed.map(wanted => `it never reached "${wanted}"`));
 }
 
 async function play(tab, card, ...people) {

@@ -2,7 +2,8 @@
 // At any default font size from 16 to 24, the cards stay on their sheet, with their words whole and
 // grown with the font, and nothing scrolls sideways.
 import { withTab } from "./support/chromium.mjs";
-import { report, resume, unseen } from "./support/sight.mjs";
+import { report } from "./support/report.mjs";
+import { resume, unseen } from "./support/sight.mjs";
 
 // Runs in the page.
 function cardsOffTheSheet() {

@@ -2,7 +2,8 @@
 // On a phone from 375 by 553 upright, or 664 by 390 on its side, picking a card leaves all that a
 // move needs in view and uncovered, wherever the page was scrolled to.
 import { withTab } from "./support/chromium.mjs";
-import { crowdedEvening, report, resume, unseen } from "./support/sight.mjs";
+import { report } from "./support/report.mjs";
+import { crowdedEvening, resume, unseen } from "./support/sight.mjs";
 
 const sizes = (widths, heights) => widths.flatMap(width => heights.map(height => [width, height]));
 const phones = [

@@ -1,6 +1,7 @@
 #!/usr/bin/env node
 // An invitation, the album, a hint and Redo each take under a second, with the fullest save.
 import { withTab } from "./support/chromium.mjs";
+import { report } from "./support/report.mjs";
 
 const longestMs = 1000;
 
@@ -23,9 +24,10 @@ await withTab(async tab => {
       return [...document.querySelectorAll(selector)].some(it => it.textContent.includes(text));
     }, selector, text);
 
-    const ms = performance.now() - start, isOk = isShown && ms < longestMs;
-    console.log(`${isOk ? "ok" : "FAILED"}: ${ms.toFixed(0)} ms for ${what}`);
-    if (!isOk) process.exitCode = 1;
+    const ms = performance.now() - start, faults = [];
+    if (!isShown) faults.push(`"${text}" isn't shown`);
+    if (ms >= longestMs) faults.push("it's too slow");
+    report(`${ms.toFixed(0)} ms for ${what}`, faults);
   }
 
   const press = name => () => tab.click("button", name);

@@ -2,7 +2,8 @@
 // At any zoom up to 400%, with the usual font or the largest, scrolling brings all that a move
 // needs into view, uncovered.
 import { withTab } from "./support/chromium.mjs";
-import { crowdedEvening, report, resume, unseen } from "./support/sight.mjs";
+import { report } from "./support/report.mjs";
+import { crowdedEvening, resume, unseen } from "./support/sight.mjs";
 
 const windows = [[1280, 600], [1366, 650], [1920, 950], [1280, 1400]];
 const zooms = [1, 1.25, 1.5, 1.75, 2, 2.5, 3, 4];

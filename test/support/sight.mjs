@@ -52,8 +52,3 @@ export function unseen(selector, mayScroll = false) {
     .filter(element => !boxesOf(element).every((_, piece) => canBeSeen(element, piece)))
     .map(element => `can't see "${element.closest("button")?.ariaLabel ?? element.textContent.slice(0, 20)}"`);
 }
-
-export function report(place, faults) {
-  console.log(faults.length === 0 ? `ok: ${place}` : `FAILED: ${place}: ${[...new Set(faults)].join(", ")}`);
-  if (faults.length > 0) process.exitCode = 1;
-}
