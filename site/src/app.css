@@ -38,8 +38,26 @@ main {
 
 #below-cards { display: none }
 
-/* A laptop has width to spare and no height, so the timetable goes beside the house. A larger font
-   uses that width up. */
+/* The layouts. Every media query on the screen's size is below, with its rules for the cards and
+   the house too.
+
+     Wide      The rules above. The panel is beside the house, and the timetable below the cards.
+     Laptop    Wide and short. The timetable is beside the house.
+     Narrow    The panel goes below everything else.
+     Phone     Narrow, with smaller tools and cards. It's upright or on its side.
+       Pinned  A phone with room to spare keeps the toolbar and the cards in view.
+
+   The house has two layouts of its own, which go by its width and not the screen's. Under 520px,
+   house.css puts the kitchen and the porch below the parlor, and goals.css moves the goals to suit.
+
+   What has to change together:
+     - --toolbar, with the height of a phone's .tool.
+     - --cards and --extra-line, with a phone's .controls, .prompt and .move, and so with cards.css.
+     - --highest in house.css, with the tallest thought bubble and the parlor's --floor.
+     - The sizes at which a layout begins, with README.md and fitting.tests.
+   test/phones.mjs checks that the first three still leave every guest in view. */
+
+/* Laptop. It has width to spare and no height. A larger font uses that width up. */
 @media (width >= 75rem) and (height < 820px) {
   .page { max-width: max(79.5rem, 200dvh - 2rem) }
   .play { display: grid; grid-template-columns: 8.8rem minmax(0, 1fr); align-items: start }
@@ -48,11 +66,12 @@ main {
   .play > :global(ol) { grid-area: 2 / 1 / 4 }
 }
 
+/* Narrow. */
 @media (width < 1060px) {
   main { grid-template-columns: minmax(0, 1fr) }
 }
 
-/* A phone, upright or on its side. */
+/* Phone, upright or on its side. */
 @media (width < 620px), (width < 1060px) and (height < 560px) {
   .page { padding-inline: 0.5rem }
 
@@ -64,40 +83,71 @@ main {
   main { margin-top: 0 }
   .intro { font-size: 0.9rem }
   .controls { padding: 0.6rem }
-}
+  .controls :global(.prompt) { font-size: 0.9rem }
+  .controls :global(.hand) { column-gap: 0.3rem }
+  .controls :global(.move b) { font-size: 1rem }
+  .controls :global(.move small) { display: none }
 
-/* The toolbar and the cards stay in view only where that leaves room for the guests. These sizes
-   are in rem, since a larger font needs more. */
-@media (20rem <= width < 620px) and (height >= 34rem),
-  (35rem <= width < 1060px) and (22.5rem <= height < 560px) {
-  /* --cards takes in the gap above the sheet. A refusal can add a line to the prompt. */
-  .page {
-    --toolbar: 3rem;
-    --cards: 10.25rem;
-    --extra-line: 1.25rem;
-    --room-for-guests: calc(100svh - var(--toolbar) - var(--cards) - var(--extra-line));
+  /* --cards is the height that the cards' sheet takes from the house. In rem, that's the sum of:
+
+                                          On its side   Upright
+       The gap above it, in .play             0.6         0.6
+       Its padding, above and below           1.2         1.2
+       The prompt's two or three lines        2.52        3.78
+       The prompt's margin                    0.9         0.9
+       A card, as measured                    2.78        3.54
+       A little to spare                      0.25        0.23 */
+  .page { --cards: 8.25rem }
+
+  /* Upright, the prompt has a third line, and a card has its icon above its word. */
+  @media (width < 620px) {
+    .page { --cards: 10.25rem }
+    .controls :global(.prompt) { min-height: 4.2em }
+    .controls :global(.move b) { flex-direction: column; gap: 0; font-size: 0.85rem }
   }
 
-  @media (width >= 620px) {
-    .page { --cards: 8.25rem }
-  }
+  /* Pinned. These are the smallest phones, upright and on their sides, that leave room for the
+     guests between the toolbar and the cards. They're in rem, since a larger font needs more. */
+  @media (width >= 20rem) and (height >= 34rem), (width >= 35rem) and (22.5rem <= height < 560px) {
+    /* A refusal can add an extra line to the prompt. */
+    .page {
+      --toolbar: 3rem;
+      --extra-line: 1.25rem;
+      --room-for-guests: calc(100svh - var(--toolbar) - var(--cards) - var(--extra-line));
+    }
 
-  nav {
-    position: sticky;
-    top: 0;
-    z-index: 3;
-    flex-wrap: nowrap;
-    height: var(--toolbar);
-    background: var(--night);
-  }
+    nav {
+      position: sticky;
+      top: 0;
+      z-index: 3;
+      flex-wrap: nowrap;
+      height: var(--toolbar);
+      background: var(--night);
+    }
 
-  main :global(:is(button, [tabindex])) { scroll-margin-top: var(--toolbar) }
-  .controls { position: sticky; bottom: 0; z-index: 2 }
+    .controls { position: sticky; bottom: 0; z-index: 2 }
 
-  /* Scrolling to this shows the cards, and enough above them to take in every guest. */
-  #below-cards {
-    display: block;
-    margin-top: -0.6rem;
-    scroll-margin-top: min(100dvh - 1px, 100vw + 16rem + var(--toolbar));
+    /* The house shrinks, if it has to, until its tallest bubble fits. */
+    .play :global(.house) {
+      --unit: min(var(--unit-at-full-width), var(--room-for-guests) / var(--highest));
+    }
+
+    /* Whatever is scrolled to, or takes the focus, stops clear of the toolbar and the cards. */
+    main :global(:is(button, [tabindex])) { scroll-margin-top: var(--toolbar) }
+    .play :global(.relative button) { scroll-margin-bottom: var(--cards) }
+    .controls :global(.prompt) { scroll-margin-top: calc(var(--toolbar) + 0.5rem) }
+
+    /* Picking a card scrolls to this, which has no height and takes back the gap above it. Its
+       scroll margin is the stretch of page above it that comes into view too.
+
+       That stretch has to take in the cards, every guest and the toolbar. The guests stand at most
+       about as tall as the screen is wide, which is the 100vw. The 16rem covers --cards and
+       --extra-line, with some to spare. It also has to fit on the screen, so it stops a pixel short of
+       the screen's height. */
+    #below-cards {
+      display: block;
+      margin-top: -0.6rem;
+      scroll-margin-top: min(100dvh - 1px, 100vw + 16rem + var(--toolbar));
+    }
   }
 }

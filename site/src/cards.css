@@ -1,8 +1,9 @@
+/* A phone's layout, in app.css, changes some of these sizes and adds them up. */
 .prompt {
   min-height: 2.8em;
   margin: 0 0 0.9rem;
   line-height: 1.4;
-  scroll-margin-block: calc(var(--toolbar, 0px) + 0.5rem) 0.5rem;
+  scroll-margin-block: 0.5rem;
 }
 
 .refusal { color: #b3202f }
@@ -45,17 +46,4 @@
   background: var(--ink);
   color: var(--paper);
   font-size: 0.8rem;
-}
-
-/* A phone, upright or on its side. */
-@media (width < 620px), (width < 1060px) and (height < 560px) {
-  .prompt { font-size: 0.9rem }
-  .hand { column-gap: 0.3rem }
-  .move b { font-size: 1rem }
-  .move small { display: none }
-}
-
-@media (width < 620px) {
-  .prompt { min-height: 4.2em }
-  .move b { flex-direction: column; gap: 0; font-size: 0.85rem }
 }

@@ -24,6 +24,7 @@
 li { display: flex; align-items: center; gap: 0.4em; margin: 0 }
 .met { color: #b9e68a }
 
+/* This is the width at which house.css stacks the rooms. */
 @container (width < 520px) {
   .goals { top: 0.3rem; left: 50%; translate: -50%; grid-template-columns: auto auto }
 }

@@ -9,12 +9,12 @@
 }
 
 /* Everything is placed in the drawings' own units, of which the house is --across wide. The tallest
-   thought bubble reaches up to --highest, and on a phone the house shrinks until that fits between
-   the toolbar and the cards. Elsewhere nothing sets --room-for-guests, and only the width counts. */
+   thought bubble reaches up to --highest, and app.css shrinks --unit where that wouldn't fit. */
 .house {
   --across: 1280;
   --highest: 340;
-  --unit: min(100cqw / var(--across), var(--room-for-guests, 200cqw) / var(--highest));
+  --unit-at-full-width: calc(100cqw / var(--across));
+  --unit: var(--unit-at-full-width);
   position: relative;
   width: calc(var(--across) * var(--unit));
   height: calc(640 * var(--unit));
@@ -76,7 +76,6 @@
   padding: 0;
   background: none;
   cursor: pointer;
-  scroll-margin-bottom: var(--cards, 0px);
 }
 
 .name {
@@ -110,7 +109,7 @@
 
 @keyframes beckon { to { scale: 1.14 } }
 
-/* On a phone, the kitchen and the porch go below the parlor. */
+/* In a narrow house, the kitchen and the porch go below the parlor. goals.css has this width too. */
 @container (width < 520px) {
   .house { --across: 660; --highest: 690; height: calc(980 * var(--unit)) }
   .in-parlor { --center: 330; --floor: 350 }
