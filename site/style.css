@@ -12,6 +12,7 @@
   --paper: #fbf3e2;
   --faded-paper: #cfcbd3;
   --gold: #f2c14e;
+  --red: #b3202f;
 }
 
 :root, body, .page { background: var(--night) }

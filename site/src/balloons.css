@@ -38,7 +38,7 @@
 /* An announcement stays on the screen, so it clears the thoughts of taller neighbors. */
 .aloud {
   bottom: max(100% + 14 * var(--unit), 305 * var(--unit));
-  background: #b3202f;
+  background: var(--red);
   font-style: normal;
   font-weight: bold;
 }
@@ -57,6 +57,6 @@
   line-height: 1;
 }
 
-.startled { background: #b3202f }
+.startled { background: var(--red) }
 
 @keyframes appear { from { scale: 0.6; opacity: 0 } }

@@ -6,7 +6,7 @@
   scroll-margin-block: 0.5rem;
 }
 
-.refusal { color: #b3202f }
+.refusal { color: var(--red) }
 
 /* The gap between rows leaves room for a count. */
 .hand { display: flex; flex-wrap: wrap; gap: 1rem 0.6rem }

@@ -28,7 +28,7 @@
 
 h2 { margin: 0.9rem 0 0; font-size: 1rem }
 p { margin: 0.35rem 0 0; font-size: 0.95rem; line-height: 1.35 }
-.hurt { color: #b3202f }
+.hurt { color: var(--red) }
 
 .nerve {
   display: flex;
