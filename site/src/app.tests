@@ -1,5 +1,7 @@
 import test_tabs { BrowserTab, css, open_tab, wait }
-import ./playing { diary_in, open_gathering, pick, pick_card, play, prompt_in, undo }
+import ./playing {
+  diary_in, ending_in, expect_position, open_gathering, pick, pick_card, play, prompt_in, undo,
+}
 
 with test_tabs
 
@@ -8,6 +10,34 @@ test "the first gathering opens with everyone in their place" {
   expect tab.texts(css(".relative.in-parlor .name")) == ["Walter", "June", "Gran"]
   expect tab.texts(css(".relative.in-porch .name")) == ["Felix"]
   expect tab.is_visible("Parlor, with 2-ton elephant")
+}
+
+// If this changes, so must "A first game" in README.md.
+test "Sunday Tea is won click by click, as README.md tells it" {
+  tab = open_tab("/")
+  expect_position(tab, "Coats off", 2)
+  pick_card(tab, :whisper)
+  expect tab.is_visible("Who whispers?")
+  pick(tab, :walter)
+  expect tab.is_visible("Walter whispers to whom?")
+  pick(tab, :gran)
+  expect prompt_in(tab) == "Walter whispers to Gran, who had no idea. They’re allies now."
+  wait(3s)
+  expect tab.is_visible("Now: Tea")
+
+  play(tab, [:whisper(:walter, :june)])
+  expect prompt_in(tab)
+    == "Walter whispers to June, who had no idea. They’re allies now. Gran notices, and can tell what it’s about."
+  wait(3s)
+  expect tab.is_visible("Now: Scones") and tab.is_visible("Felix, in the parlor")
+  expect tab.count(css(".goals .met")) == 4
+
+  pick_card(tab, :toast)
+  expect tab.is_visible("Who raises a glass?")
+  pick(tab, :walter)
+  expect tab.texts(css(".of-walter .speech")) == ["Everyone: I’m selling the business."]
+  expect ending_in(tab) == "The Elephant Takes Its Leave" and tab.count(css(".finale .earned")) == 3
+  expect tab.is_visible("Next: Thin Walls")
 }
 
 test "a whisper uses up a card and a course, and feeds the elephant" {
