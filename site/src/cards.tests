@@ -1,6 +1,8 @@
 // What the prompt says when a card, a hint, a refused Redo and the pause meet.
 import test_tabs { css, open_tab }
-import ./playing { pick_card, play, prompt_in, undo }
+import ./playing {
+  diary_in, ending_in, has_ended, pick_card, play, prompt_in, type_invitation, undo,
+}
 
 with test_tabs
 
@@ -43,4 +45,14 @@ test "the key for a card that has run out doesn't end the pause, but does put ba
   tab.press("w")
   expect tab.count(css(".move[aria-pressed=true]")) == 0
   expect prompt_in(tab).starts_with("Walter whispers to June")
+}
+
+test "a card or a hint only ends the pause, if Vivian has spoken as the next course began" {
+  tab = open_tab("/")
+  type_invitation(tab, "Supper", "72")
+  play(tab, [:remark(:gran), :glance(:walter, :vivian)])
+  expect tab.texts(css(".speech")) == ["Ahem."] and not has_ended(tab)
+  if each(true, false) { tab.click("Hint") } else { pick_card(tab, each(Card.toast, :wait)) }
+  expect ending_in(tab) == "The Scene" and tab.is_visible("Now: Charades")
+  expect diary_in(tab).size == 3 and tab.count(css(".eligible")) == 0
 }
